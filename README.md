@@ -1,0 +1,3 @@
+# adhesive-log
+
+A command that checks a fossil preparation log. SPEC.md describes it.
