@@ -1,0 +1,42 @@
+// The names of specimens, joints, resins and solvents.
+import unicode
+import ./words { Malformed }
+
+// Two names mean the same thing if their keys are equal. The spelling is only for showing.
+pub type Name { pub readonly key: Text, pub readonly spelling: Text }
+
+pub Name is Shown {
+  fn text(self) -> Text { @spelling }
+}
+
+// The key ignores capitals and differences that a reader can't see. If those made a new joint, a
+// step would be checked against none of the layers that are really there.
+pub fn Name.new(word: Str) -> Name {
+  var visible = ""
+  for char in word.chars {
+    if not unicode.is_default_ignorable(char) { visible.push_char(char) }
+  }
+
+  key = unicode.name_key(single_spaced(visible))
+  if key.is_empty() { fail Malformed { reason: "a name is blank" } }
+
+  Name { key, spelling: single_spaced(word) }
+}
+
+fn single_spaced(text: Str) -> Text { unicode.words(text).join(" ") }
+
+test "capitals, spacing and invisible characters don't make a new name" {
+  expect Name(each("LEFT CÔTE", " left\t côte", "left\u{a0}co\u{302}te", "le\u{200b}ft côte")).key
+    == Name("left côte").key
+}
+
+test "accents and punctuation do" {
+  expect Name("côte").key != Name("cote").key
+  expect Name("B-72").key != Name("B72").key
+}
+
+test "a name is shown with its capitals" { expect "{Name(" Paraloid\tB-72")}" == "Paraloid B-72" }
+
+test "a name can't be blank" {
+  expect Name(each("", " ", "\u{200b}")) fails Malformed { reason: "a name is blank" }
+}

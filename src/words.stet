@@ -1,0 +1,67 @@
+// Splits a line into words. The log and the table share this syntax.
+import unicode
+
+// A line that can't be understood. The reason is written for the person who has to mend it.
+pub data Malformed { reason: Text }
+
+// Returns the words before any comment. A word in double quotes may hold spaces.
+pub fn split(line: [u8]) -> List<Text> {
+  var words = List<Text>(), rest = unicode.trim(printable_text(line))
+  while not rest.is_empty() and not starts_comment(rest) {
+    (word, after) = if rest.strip_prefix("\"") is some(inside) {
+      cut_quoted(inside)
+    } else {
+      cut_bare(rest)
+    }
+
+    words.push(word)
+    rest = unicode.trim(after)
+  }
+
+  words
+}
+
+// This covers comments too. Otherwise, in a file whose lines end in a lone CR, one comment would
+// swallow every step after it.
+fn printable_text(line: [u8]) -> Str {
+  text = line.utf8() else fail Malformed { reason: "the line isn't UTF-8" }
+  for char in text.chars {
+    if char != '\t' and char.is_unsafe_to_print() {
+      fail Malformed {
+        reason: "the line has the control character U+{Int(char).hex(4).upper_ascii()}",
+      }
+    }
+  }
+
+  text
+}
+
+// A comment's # has to stand apart, so that a step on specimen #12 isn't skipped as a comment.
+fn starts_comment(text: Str) -> Bool {
+  (first, _) = unicode.split_prefix_where(text, char => not char.is_space())
+  first.bytes.all(byte => byte == '#')
+}
+
+fn cut_bare(text: Str) -> (Str, Str) {
+  (word, after) = unicode.split_prefix_where(text, char => not char.is_space())
+  if word.starts_with("#") {
+    fail Malformed { reason: "put a space after # to start a comment, or put {word} in quotes" }
+  }
+
+  if word.has('"') {
+    fail Malformed { reason: "there's a quote inside the word {word}" }
+  }
+
+  (word, after)
+}
+
+// The text begins just after the opening quote.
+fn cut_quoted(text: Str) -> (Str, Str) {
+  (word, some(after)) = text.cut('"') else fail Malformed { reason: "a quote isn't closed" }
+  (attached, _) = unicode.split_prefix_where(after, char => not char.is_space())
+  if not attached.is_empty() {
+    fail Malformed { reason: "expected a space after \"{word}\"" }
+  }
+
+  (word, after)
+}
