@@ -1,0 +1,52 @@
+fn on_jaw(action: Action, declared: [Int] = []) -> Step {
+  Step { specimen: Name("T-1"), joint: Name("jaw"), action, declared: Set.of(declared) }
+}
+
+fn reason(line: Str) -> Text {
+  _ = parse(line) catch e { return e.reason }
+  "no mistake"
+}
+
+test "a resin is applied alone or in a solvent" {
+  expect parse("T-1 jaw apply epoxy") == on_jaw(:apply(Name("epoxy"), none))
+  expect parse("T-1 jaw Apply \"Paraloid B-72\" IN acetone # 10%")
+    == on_jaw(:apply(Name("Paraloid B-72"), Name("acetone")))
+}
+
+test "a joint is washed with a solvent" {
+  expect parse("T-1 jaw wash with 1,2-dichloroethane") == on_jaw(:wash(Name("1,2-dichloroethane")))
+}
+
+test "either kind of step can declare layers" {
+  lines = each("3, 12", "3,12", "12 3", "3 , 12, 3")
+  expect parse("T-1 jaw wash with water dissolving {lines}")
+    == on_jaw(:wash(Name("water")), [3, 12])
+  expect parse("T-1 jaw apply B-72 in acetone dissolving {lines}")
+    == on_jaw(:apply(Name("B-72"), Name("acetone")), [3, 12])
+}
+
+test "blank lines and comments aren't steps" { expect parse(each("", "  ", "# Monday")) is none }
+
+test "a step that stops short says what's missing" {
+  expect reason("T-1") == "expected a joint, but the line ends"
+  expect reason("T-1 jaw") == "expected 'apply' or 'wash', but the line ends"
+  expect reason("T-1 jaw apply") == "expected a resin, but the line ends"
+  expect reason("T-1 jaw apply B-72 in") == "expected a solvent, but the line ends"
+  expect reason("T-1 jaw wash with") == "expected a solvent, but the line ends"
+  expect reason("T-1 jaw wash with water dissolving {each("", ",")}")
+    == "expected a line number after 'dissolving'"
+}
+
+test "no word is ignored, since it could be a solvent" {
+  expect reason("T-1 left jaw apply epoxy") == "expected 'apply' or 'wash', but found 'jaw'"
+  expect reason("T-1 jaw wash water") == "expected 'with', but found 'water'"
+  expect reason("T-1 jaw apply B-72 acetone") == "expected the end of the step, but found 'acetone'"
+  expect reason("T-1 jaw wash with water and acetone")
+    == "expected the end of the step, but found 'and'"
+}
+
+test "a layer is declared by a line number" {
+  word = each("B-72", "0", "-3", "3.5", "in", "99999999999999999999")
+  expect reason("T-1 jaw apply B-72 dissolving 1 {word}")
+    == "expected the line number of a layer, but found '{word}'"
+}
