@@ -1,0 +1,89 @@
+// Decides whether a step may be taken on a joint, given the layers that are on it.
+import ./names { Name }
+import ./solubility { Table }
+import ./steps { Step }
+
+// A resin on a joint. It's known by the line that applied it.
+pub data Layer { line: Int, resin: Name, carrier: Name? }
+
+pub type Objection =
+  | unknown_resin(Name)
+  | unknown_solvent(Name)
+  | undeclared(solvent: Name, Layer)
+  | unknown_effect(solvent: Name, Layer)
+  | not_dissolved(Layer)      // The step declares a layer that it would leave in place.
+  | no_such_layer(line: Int)  // The step declares a layer that isn't on the joint.
+
+// The rule in full: the table has every substance that the step names, the step declares only
+// layers that are there, and its solvent is known to dissolve those and to spare all the others.
+pub spec fn is_valid(step: Step, layers: [Layer], grid: Table) -> Bool {
+  is_in_table(step, grid)
+    and (every line in step.declared { layers.any(layer => layer.line == line) })
+    and (every layer in layers { is_as_declared(step, layer, grid) })
+}
+
+pub spec fn is_in_table(step: Step, grid: Table) -> Bool {
+  match step.action {
+    :apply(resin, none) => grid.has_resin(resin)
+    :apply(resin, some(carrier)) => grid.has_resin(resin) and grid.has_solvent(carrier)
+    :wash(solvent) => grid.has_solvent(solvent)
+  }
+}
+
+spec fn is_as_declared(step: Step, layer: Layer, grid: Table) -> Bool {
+  is_declared = step.declared.has(layer.line)
+  match step.action {
+    :apply(_, none) => not is_declared
+    :apply(_, some(solvent)) | :wash(solvent) => grid.effect(solvent, layer.resin)
+      == if is_declared { :dissolves } else { :spares }
+  }
+}
+
+// Returns every reason to reject the step.
+pub fn objections(step: Step, layers: [Layer], grid: Table) -> List<Objection> {
+  claim result.is_empty() == is_valid(step, layers, grid)
+
+  // Each layer that would dissolve undeclared is named, whatever else is wrong with the step.
+  claim if step.solvent() is some(solvent) {
+    every layer in layers {
+      if grid.effect(solvent, layer.resin) == :dissolves and not step.declared.has(layer.line) {
+        result.has(:undeclared(solvent, layer))
+      }
+    }
+  }
+
+  var found = missing_substances(step, grid)
+  for layer in layers {
+    if objection_over(layer, step, grid) is some(objection) { found.push(objection) }
+  }
+
+  for line in step.declared {
+    if not layers.any(layer => layer.line == line) { found.push(:no_such_layer(line)) }
+  }
+
+  found
+}
+
+fn missing_substances(step: Step, grid: Table) -> List<Objection> {
+  var missing = List<Objection>()
+  if step.action is :apply(resin, _) and not grid.has_resin(resin) {
+    missing.push(:unknown_resin(resin))
+  }
+
+  if step.solvent() is some(solvent) and not grid.has_solvent(solvent) {
+    missing.push(:unknown_solvent(solvent))
+  }
+
+  missing
+}
+
+fn objection_over(layer: Layer, step: Step, grid: Table) -> Objection? {
+  is_declared = step.declared.has(layer.line)
+  solvent = step.solvent() else return if is_declared { :not_dissolved(layer) } else { none }
+  match grid.effect(solvent, layer.resin) {
+    :dissolves => if is_declared { none } else { :undeclared(solvent, layer) }
+    :spares => if is_declared { :not_dissolved(layer) } else { none }
+    // A solvent that's missing altogether is reported once, and not again for each layer.
+    :unknown => if grid.has_solvent(solvent) { :unknown_effect(solvent, layer) } else { none }
+  }
+}
