@@ -1,0 +1,81 @@
+// The layers on every joint. Only `record` can change them.
+import ./names { Name }
+import ./rules { Layer, Objection }
+import ./solubility { Table }
+import ./steps { Step }
+
+// The keys of the specimen's name and of the joint's.
+pub type JointId = (Text, Text)
+
+// The layers run from the oldest to the newest.
+pub data Joint { specimen: Name, name: Name, layers: List<Layer> }
+
+// The joints are in the order of their first accepted steps.
+pub type Joints { pub readonly by_id: Map<JointId, Joint> }
+
+pub fn Joints.new() -> Joints { Joints { by_id: Map() } }
+
+pub fn id_of(step: Step) -> JointId { (step.specimen.key, step.joint.key) }
+
+pub fn Joints.layers(self, id: JointId) -> [Layer] {
+  joint = @by_id.get(id) else return []
+  joint.layers
+}
+
+// Takes the step on this line of the log, or returns the reasons that it's rejected.
+pub fn Joints.record(edit self, line: Int, step: Step, grid: Table) -> List<Objection> {
+  spec before = (old self).layers(id_of(step))
+
+  claim result.is_empty() == rules.is_valid(step, before, grid)
+  claim if not result.is_empty() { identical(self, old self) }
+  claim every other: JointId {
+    other == id_of(step) or @by_id.get(other) == (old self).by_id.get(other)
+  }
+
+  // An accepted step leaves the layers that it didn't declare, in order, with its own on top.
+  claim if result.is_empty() {
+    @layers(id_of(step))
+      == before.filter(layer => not step.declared.has(layer.line)) + added(line, step)
+  }
+
+  // Each layer that would dissolve undeclared is named.
+  claim if step.solvent() is some(solvent) {
+    every layer in before {
+      if grid.effect(solvent, layer.resin) == :dissolves and not step.declared.has(layer.line) {
+        result.has(:undeclared(solvent, layer))
+      }
+    }
+  }
+
+  // No layer is lost without being declared.
+  claim every layer in before {
+    @layers(id_of(step)).has(layer) or step.declared.has(layer.line)
+  }
+
+  // No layer stays on record after meeting a solvent that isn't known to spare it.
+  claim if result.is_empty() and step.solvent() is some(solvent) {
+    every layer in @layers(id_of(step)) {
+      layer.line == line or grid.effect(solvent, layer.resin) == :spares
+    }
+  }
+
+  id = id_of(step)
+  objections = rules.objections(step, @layers(id), grid)
+  if not objections.is_empty() { return objections }
+
+  edit joint =
+    @by_id.get_or_insert(id, Joint { specimen: step.specimen, name: step.joint, layers: [] })
+
+  // In a valid step, the layers that are declared are exactly those that dissolve.
+  joint.layers.retain(layer => not step.declared.has(layer.line))
+  if step.action is :apply(resin, carrier) { joint.layers.push(Layer { line, resin, carrier }) }
+
+  []
+}
+
+spec fn added(line: Int, step: Step) -> [Layer] {
+  match step.action {
+    :apply(resin, carrier) => [Layer { line, resin, carrier }]
+    :wash(_) => []
+  }
+}
