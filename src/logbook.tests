@@ -1,0 +1,50 @@
+import ./samples
+
+fn Logbook.errors(edit self, line: [u8]) -> List<Text> { @read_line(line, samples.grid()) }
+
+test "blank, comment and malformed lines count toward a layer's line number" {
+  var book = Logbook.new()
+  for line in ["", "# Monday", "T-1 jaw", "T-1 jaw apply B-72"] { _ = book.errors(line) }
+  expect book.errors("T-1 jaw wash with acetone")
+    == ["rejected: T-1, jaw: acetone would dissolve the B-72 from line 4, which isn't declared"]
+  expect (book.lines_read, book.accepted, book.rejected, book.malformed) == (5, 1, 1, 1)
+}
+
+test "a step gets an error for each thing that's wrong with it" {
+  var book = Logbook.new()
+  for resin in ["B-72", "shellac", "epoxy"] {
+    expect book.errors("T-1 jaw apply {resin}").is_empty()
+  }
+
+  expect not book.has_errors()
+  expect book.errors("T-1 jaw apply PVAc in acetone dissolving 3, 9") == [
+    "rejected: T-1, jaw: the table has no resin called PVAc",
+    "rejected: T-1, jaw: acetone would dissolve the B-72 from line 1, which isn't declared",
+    "rejected: T-1, jaw: the table doesn't say whether acetone dissolves the shellac from line 2",
+    "rejected: T-1, jaw: the epoxy from line 3 is declared, but this step wouldn't dissolve it",
+    "rejected: T-1, jaw: line 9 is declared, but the joint has no layer from that line",
+  ]
+  expect book.rejected == 1 and book.has_errors()
+  expect book.errors("T-1 jaw wash with toluene")
+    == ["rejected: T-1, jaw: the table has no solvent called toluene"]
+}
+
+test "a malformed step leaves its layers for a later step to meet" {
+  var book = Logbook.new()
+  expect book.errors("T-1 jaw apply B-72").is_empty()
+  expect book.errors("T-1 jaw wash with acetone dissolving 1 twice")
+    == ["malformed: expected the line number of a layer, but found 'twice'"]
+  expect book.has_errors()
+  expect book.errors("T-1 jaw wash with acetone dissolving 1").is_empty()
+}
+
+test "a damaged step is accepted or reported" (position: u8, new_byte: u8?) {
+  var line = copy "T-1 \"left jaw\" apply B-98 in ethanol dissolving 1, 2 # côte".bytes
+  index = Int(position) % line.size
+  if new_byte is some(byte) { line[index] = byte } else { line.truncate(index) }
+
+  var book = Logbook.new()
+  for _ in 0..2 { expect book.errors("T-1 \"left jaw\" apply B-72").is_empty() }
+  errors = book.errors(line)
+  expect line.is_empty() or (book.accepted == 3) == errors.is_empty()
+}
