@@ -1,0 +1,44 @@
+import ./samples
+
+fn report_of(lines: [Str]) -> Text {
+  var book = Logbook.new()
+  for line in lines { _ = book.read_line(line, samples.grid()) }
+  render(book)
+}
+
+test "joints are grouped by specimen, under their first spellings, with the newest layer first" {
+  expect report_of([
+    "T-2 rib apply epoxy",
+    "T-1 jaw wash with water",
+    "t-2 jaw apply B-98",
+    "T-2 RIB apply B-72 in acetone",
+  ]) == """
+    Specimen T-2
+      rib: current consolidant B-72
+        line 4: B-72 in acetone
+        line 1: epoxy
+      jaw: current consolidant B-98
+        line 3: B-98
+
+    Specimen T-1
+      jaw: no consolidant
+
+    4 steps accepted, 0 rejected, 0 malformed
+
+    """
+}
+
+test "removing the newest layer makes the one below it current" {
+  report = report_of([
+    "T-1 jaw apply epoxy",
+    "T-1 jaw apply B-72",
+    "T-1 jaw wash with acetone dissolving 2",
+  ])
+  expect report.starts_with("Specimen T-1\n  jaw: current consolidant epoxy\n    line 1: epoxy\n\n")
+}
+
+test "steps that were left out show only in the counts" {
+  expect report_of([]) == "0 steps accepted, 0 rejected, 0 malformed\n"
+  expect report_of(["T-1 jaw apply PVAc", "T-1", "T-2"])
+    == "0 steps accepted, 1 rejected, 2 malformed\n"
+}
