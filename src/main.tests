@@ -1,0 +1,74 @@
+// These tests run the real main on a simulated machine.
+import server/scenarios { CommandResult, run_command, write_file }
+import ./samples
+
+fn with_tool(scene: fn()) {
+  scenarios.run(main, autostart: false, files: [("table", samples.table_text)], scene)
+}
+
+const epoxy_report = "Specimen T-1\n  jaw: current consolidant epoxy\n    line 1: epoxy\n\n"
+
+test "a sound log exits with 0, from a file or from standard input" with scenarios {
+  log = each("T-1 jaw apply epoxy", "\u{feff}T-1 jaw apply epoxy\r\n\r\n")
+  expected = CommandResult { stdout: "{epoxy_report}1 step accepted, 0 rejected, 0 malformed\n" }
+  with_tool(() => {
+    write_file("log", log)
+    expect run_command("table log") == expected
+    expect run_command("table", input: log) == expected
+  })
+}
+
+test "an undeclared layer's error names both lines, and the log is read to its end" with scenarios {
+  with_tool(() => {
+    write_file("log", "T-1 jaw apply B-72\nT-1 jaw wash with acetone\nT-1 jaw apply epoxy\n")
+    expect run_command("table log") == CommandResult {
+      exit_code: 1,
+      stderr: "log:2: rejected: T-1, jaw: acetone would dissolve the B-72 from line 1, which isn't declared\n",
+      stdout: """
+        Specimen T-1
+          jaw: current consolidant epoxy
+            line 3: epoxy
+            line 1: B-72
+
+        2 steps accepted, 1 rejected, 0 malformed
+
+        """,
+    }
+  })
+}
+
+test "a malformed step exits with 1" with scenarios {
+  with_tool(() => {
+    expect run_command("table", input: "T-1 jaw apply epoxy\nT-1 jaw apply\n") == CommandResult {
+      exit_code: 1,
+      stderr: "<stdin>:2: malformed: expected a resin, but the line ends\n",
+      stdout: "{epoxy_report}1 step accepted, 0 rejected, 1 malformed\n",
+    }
+  })
+}
+
+test "a bad table or a missing file exits with 2, and gives no report" with scenarios {
+  with_tool(() => {
+    write_file("empty", "")
+    write_file("short", "resin water\nepoxy\n")
+    expect run_command("empty")
+      == CommandResult { exit_code: 2, stderr: "empty: the table is empty\n" }
+    expect run_command("short") == CommandResult {
+      exit_code: 2,
+      stderr: "short:2: expected 1 answer after epoxy, but found 0\n",
+    }
+
+    for arguments in ["lost", "table lost"] {
+      expect run_command(arguments)
+        == CommandResult { exit_code: 2, stderr: "adhesive-log: lost: no such file or folder\n" }
+    }
+
+    expect run_command("").exit_code == 2
+  })
+}
+
+test "the help gives the grammar" with scenarios {
+  with_tool(() => {
+    expect run_command("--help").stdout.contains("SPECIMEN JOINT wash with SOLVENT")
+  })
+}
