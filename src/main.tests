@@ -1,5 +1,6 @@
 // These tests run the real main on a simulated machine.
 import server/scenarios { CommandResult, run_command, write_file }
+import ./model { Answers, Entry, Model }
 import ./samples
 
 fn with_tool(scene: fn()) {
@@ -70,5 +71,21 @@ test "a bad table or a missing file exits with 2, and gives no report" with scen
 test "the help gives the grammar" with scenarios {
   with_tool(() => {
     expect run_command("--help").stdout.contains("SPECIMEN JOINT wash with SOLVENT")
+  })
+}
+
+test "matches a plain model" (answers: Answers, entries: List<Entry>) with scenarios {
+  expected = Model(answers, entries)
+  with_tool(() => {
+    write_file("table", expected.table_text())
+    actual = run_command("table", input: expected.log.join("\n"))
+    expect actual.stdout == expected.report()
+    expect actual.exit_code == if expected.bad_lines.is_empty() { 0 } else { 1 }
+
+    errors = actual.stderr.lines()
+    expect Set.of(errors.filter_map(error => error.split(':').get(1)?.to_int()))
+      == expected.bad_lines
+    expect errors.filter(error => error.ends_with("isn't declared")).join("\n")
+      == expected.undeclared_errors.join("\n")
   })
 }
