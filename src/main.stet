@@ -42,7 +42,7 @@ fn read_log(file: cli.File?, grid: Table) -> Logbook {
 
 fn run(options: Options) -> u8 {
   book = read_log(options.log_file, read_table(options.table_file))
-  io.write_stdout(report.render(book))
+  io.with_stdout(add => add(report.render(book)))
   if book.has_errors() { 1 } else { 0 }
 }
 

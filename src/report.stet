@@ -5,15 +5,21 @@ import ./rules { Layer }
 
 // The counts at the end let the reader of a saved report see that steps were left out.
 pub fn render(book: Logbook) -> Text {
-  var report = ""
-  for _, specimen_joints in book.joints.by_id.values().group_by(joint => copy joint.specimen.key) {
-    report.add("Specimen {specimen_joints[0].specimen}\n")
-    for joint in specimen_joints { report.add(render_joint(joint)) }
-    report.add("\n")
+  var by_specimen = Map<Text, Text>()
+  for _, joint in book.joints.by_id {
+    edit section = by_specimen.get_or_insert(joint.specimen.key, "Specimen {joint.specimen}\n")
+    section.add(render_joint(joint))
   }
 
+  var report = ""
+  for _, section in by_specimen { report.add("{section}\n") }
+  report + render_counts(book)
+}
+
+fn render_counts(book: Logbook) -> Text {
   accepted = book.accepted.with_noun("step", "steps")
-  report + "{accepted} accepted, {book.rejected} rejected, {book.malformed} malformed\n"
+  rejected = book.rejected.with_commas()
+  "{accepted} accepted, {rejected} rejected, {book.malformed.with_commas()} malformed\n"
 }
 
 // Lists the newest layer first, as the layers lie on the joint.

@@ -42,3 +42,10 @@ test "steps that were left out show only in the counts" {
   expect report_of(["T-1 jaw apply PVAc", "T-1", "T-2"])
     == "0 steps accepted, 1 rejected, 2 malformed\n"
 }
+
+test "large counts are all written the same way" {
+  lines = ["T-1 jaw wash with water", "T-1 jaw apply PVAc", "T-1"].flat_map(
+    line => List.filled(1000, line)
+  )
+  expect report_of(lines).ends_with("1,000 steps accepted, 1,000 rejected, 1,000 malformed\n")
+}
