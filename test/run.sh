@@ -1,0 +1,53 @@
+#!/bin/sh
+# Runs the built program, $PROGRAM, on a small log and on large ones. It starts in an empty folder.
+set -eu
+
+# Runs the program, saves what it prints in the files out and err, and checks its exit code.
+check() {
+  wanted=$1
+  shift
+  code=0
+  "$PROGRAM" "$@" > out 2> err || code=$?
+  [ "$code" = "$wanted" ] || { echo "$*: exited with $code, not $wanted"; head err; exit 1; }
+}
+
+same() {
+  [ "$1" = "$2" ] || { printf 'got:\n%s\nexpected:\n%s\n' "$1" "$2"; exit 1; }
+}
+
+printf 'resin acetone water\nB-72 yes no\nepoxy no no\n' > table
+
+printf 'T-1 jaw apply B-72 in acetone\n' | check 0 table
+same "$(cat out err)" 'Specimen T-1
+  jaw: current consolidant B-72
+    line 1: B-72 in acetone
+
+1 step accepted, 0 rejected, 0 malformed'
+
+check 2 table missing
+same "$(cat out err)" 'adhesive-log: missing: no such file or folder'
+
+# One layer is buried under 10,000 others.
+awk 'BEGIN {
+  print "T-1 jaw apply B-72"
+  for (i = 0; i < 10000; i++) print "T-1 jaw apply epoxy"
+  print "T-1 jaw wash with acetone"
+  print "T-1 jaw wash with acetone dissolving 1"
+}' > deep
+check 1 table deep
+same "$(cat err)" \
+  "deep:10002: rejected: T-1, jaw: acetone would dissolve the B-72 from line 1, which isn't declared"
+same "$(grep -c '^    line .*: epoxy$' out) $(grep -c B-72 out)" '10000 0'
+
+# A collection of 20,000 specimens has five joints on each, and three steps on each joint.
+awk 'BEGIN {
+  for (i = 0; i < 100000; i++) {
+    joint = "T-" (i % 20000) " joint-" int(i / 20000)
+    print joint, "apply B-72 in acetone"
+    print joint, "apply epoxy"
+    print joint, "wash with acetone dissolving", 3 * i + 1
+  }
+}' > wide
+check 0 table wide
+same "$(grep -c '^Specimen' out) $(grep -c 'current consolidant epoxy$' out)" '20000 100000'
+same "$(tail -n 1 out)" '300,000 steps accepted, 0 rejected, 0 malformed'
