@@ -17,3 +17,20 @@
 4. What the table doesn't say is never assumed safe.
 5. The report shows every remaining layer, with the newest as the joint's current consolidant.
 6. No step is left out silently: each is either applied or reported, and then the exit code isn't 0.
+
+## Other rules
+- A step that names a substance missing from the table is rejected, even on a bare joint.
+- A resin's carrier acts only on earlier layers, and the table needn't say that it dissolves that resin.
+- Layers on top of a dissolved one stay on the joint.
+- Checking goes on after a bad line, and a step gets one error for each reason to reject it.
+- A rejected step applied no layer, so a later step that declares its line is rejected too.
+- Line numbers count blank lines and comments. Commas or spaces separate them, and repeats are harmless.
+- A joint exists from its first accepted step. One without layers is reported with "no consolidant".
+- Specimens and joints are reported in the order, and the spelling, of their first accepted steps.
+- Names also ignore spacing, invisible characters and how an accent is encoded. Any other difference,
+  such as a typing mistake in a joint's name, makes a different name.
+- A word such as `#12` is malformed unless it's quoted, so that a step isn't mistaken for a comment.
+  A run such as `###` starts a comment as `#` does.
+- Files are UTF-8, with LF or CR LF. A line with a control character other than a tab, or with a
+  mark that changes the direction of text, is malformed, even if that's in a comment.
+- The first mistake in the table, such as a repeated name or a short row, stops the run with no report.
