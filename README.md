@@ -54,7 +54,7 @@ In both files, a name with spaces goes in double quotes, capitals don't matter, 
 space after it starts a comment. NOTES.md has the finer points.
 
 ## What's proved
-For any table, layers and step, once they've been parsed:
+For any table, layers and step, once they've been parsed and their names matched:
 - A step is accepted exactly when it meets the rule above. A missing substance or an unanswered pair
   never counts as safe.
 - No layer is removed unless the step declared it. Each undeclared layer that would dissolve is
@@ -65,9 +65,10 @@ For any table, layers and step, once they've been parsed:
 For any line of a log, if it gets an error, it's counted as rejected or malformed and changes no joint.
 
 ## What's only tested
-Parsing the two files, matching names, numbering the layers, the wording of errors, the report
-(including its choice of the current consolidant) and the exit codes. Besides examples, the whole
-command is compared with a separate plain model on generated tables and logs.
+Parsing the two files, matching a step's names to the table and to a joint, numbering the layers, the
+wording of errors, the report (including its choice of the current consolidant) and the exit codes.
+Besides examples, the whole command is compared with a separate plain model on generated tables and
+logs.
 
 A log of 300,000 steps takes under a second. A step takes time in proportion to the layers on its
 own joint, so piling 10,000 on a single joint takes about as long.
