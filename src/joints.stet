@@ -12,6 +12,35 @@ pub data Joint { specimen: Name, name: Name, layers: List<Layer> }
 
 // The joints are in the order of their first accepted steps.
 pub type Joints { pub readonly by_id: Map<JointId, Joint> }
+  // Each joint is filed under its own names, so the report can't show it under another's.
+  claim every id, joint in @by_id { id == (joint.specimen.key, joint.name.key) }
+
+  // The line numbers rise, so a joint's last layer is its newest.
+  claim every _, joint in @by_id { lines_rise(joint.layers) }
+
+  // Nor do two joints share a line number, so a declaration can only mean one layer.
+  claim every id, joint in @by_id {
+    every other_id, other in @by_id { id == other_id or share_no_line(joint.layers, other.layers) }
+  }
+
+pub spec fn lines_rise(layers: [Layer]) -> Bool {
+  every later in 0..layers.size {
+    every earlier in 0..later { layers[earlier].line < layers[later].line }
+  }
+}
+
+spec fn share_no_line(layers: [Layer], others: [Layer]) -> Bool {
+  every layer in layers {
+    every other in others { layer.line != other.line }
+  }
+}
+
+// Whether every layer was applied by one of the log's first `count` lines.
+pub spec fn Joints.is_from_first_lines(self, count: Int) -> Bool {
+  every _, joint in @by_id {
+    every layer in joint.layers { 1 <= layer.line <= count }
+  }
+}
 
 pub fn Joints.new() -> Joints { Joints { by_id: Map() } }
 
@@ -24,8 +53,10 @@ pub fn Joints.layers(self, id: JointId) -> [Layer] {
 
 // Takes the step on this line of the log, or returns the reasons that it's rejected.
 pub fn Joints.record(edit self, line: Int, step: Step, grid: Table) -> List<Objection> {
+  proved require line >= 1 and @is_from_first_lines(line - 1)
   spec before = (old self).layers(id_of(step))
 
+  claim @is_from_first_lines(line)
   claim result.is_empty() == rules.is_valid(step, before, grid)
   claim if not result.is_empty() { identical(self, old self) }
   claim every other: JointId {

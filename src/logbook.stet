@@ -11,6 +11,8 @@ pub type Logbook {
   pub readonly rejected: Int = 0,
   pub readonly malformed: Int = 0,
 }
+  // So the next line's number is one that no layer has.
+  claim @lines_read >= 0 and @joints.is_from_first_lines(@lines_read)
 
 pub fn Logbook.new() -> Logbook { Logbook { joints: Joints.new() } }
 
