@@ -47,6 +47,9 @@ pub fn Joints.new() -> Joints { Joints { by_id: Map() } }
 pub fn id_of(step: Step) -> JointId { (step.specimen.key, step.joint.key) }
 
 pub fn Joints.layers(self, id: JointId) -> [Layer] {
+  // The claims about steps see a joint through this function, so it mustn't hide a layer.
+  claim if @by_id.get(id) is some(joint) { result == joint.layers } else { result.is_empty() }
+
   joint = @by_id.get(id) else return []
   joint.layers
 }
@@ -59,15 +62,7 @@ pub fn Joints.record(edit self, line: Int, step: Step, grid: Table) -> List<Obje
   claim @is_from_first_lines(line)
   claim result.is_empty() == rules.is_valid(step, before, grid)
   claim if not result.is_empty() { identical(self, old self) }
-  claim every other: JointId {
-    other == id_of(step) or @by_id.get(other) == (old self).by_id.get(other)
-  }
-
-  // An accepted step leaves the layers that it didn't declare, in order, with its own on top.
-  claim if result.is_empty() {
-    @layers(id_of(step))
-      == before.filter(layer => not step.declared.has(layer.line)) + added(line, step)
-  }
+  claim if result.is_empty() { @is_after_step(old self, line, step) }
 
   // Each layer that would dissolve undeclared is named.
   claim if step.solvent() is some(solvent) {
@@ -102,6 +97,15 @@ pub fn Joints.record(edit self, line: Int, step: Step, grid: Table) -> List<Obje
   if step.action is :apply(resin, carrier) { joint.layers.push(Layer { line, resin, carrier }) }
 
   []
+}
+
+// An accepted step leaves the layers that it didn't declare, in order, with its own on top. It
+// changes no other joint.
+pub spec fn Joints.is_after_step(self, earlier: Joints, line: Int, step: Step) -> Bool {
+  id = id_of(step)
+  kept = earlier.layers(id).filter(layer => not step.declared.has(layer.line))
+  @layers(id) == kept + added(line, step)
+    and every other: JointId { other == id or @by_id.get(other) == earlier.by_id.get(other) }
 }
 
 spec fn added(line: Int, step: Step) -> [Layer] {

@@ -1,8 +1,9 @@
 // Reads a log one line at a time, and says what's wrong with each line that it leaves out.
-import ./joints { Joints }
+import ./joints { Joint, Joints }
+import ./names { Name }
 import ./rules { Layer, Objection }
 import ./solubility { Table }
-import ./steps
+import ./steps { Step }
 
 pub type Logbook {
   pub readonly joints: Joints,
@@ -28,6 +29,42 @@ pub fn Logbook.read_line(edit self, line: [u8], grid: Table) -> List<Text> {
   claim @accepted == old @accepted or (@accepted == old @accepted + 1 and result.is_empty())
   claim if @accepted == old @accepted { identical(@joints, old @joints) }
 
+  // A line that can't be parsed is reported, and only a line without a step is passed over.
+  claim if steps.parse(line) fails _ {
+    not result.is_empty() and @malformed == old @malformed + 1
+  } else {
+    @malformed == old @malformed
+  }
+
+  claim if steps.parse(line) returns none { result.is_empty() and @accepted == old @accepted }
+
+  // A valid step is applied under this line's own number, and any other step is reported.
+  claim if steps.parse(line) returns some(step) {
+    if rules.is_valid(step, (old @joints).layers(joints.id_of(step)), grid) {
+      @accepted == old @accepted + 1 and @joints.is_after_step(old @joints, @lines_read, step)
+    } else {
+      not result.is_empty()
+    }
+  }
+
+  // Each layer that would dissolve undeclared gets an error that names its line.
+  claim if steps.parse(line) returns some(step) and step.solvent() is some(solvent) {
+    every layer in (old @joints).layers(joints.id_of(step)) {
+      if grid.effect(solvent, layer.resin) == :dissolves and not step.declared.has(layer.line) {
+        result.has(undeclared_error(step, solvent, layer))
+      }
+    }
+  }
+
+  // Whatever the line says, a layer leaves a joint only if the line is a step on that joint which
+  // declares it, and has a solvent that dissolves it.
+  claim every id, joint in (old @joints).by_id {
+    every layer in joint.layers {
+      @joints.layers(id).has(layer)
+        or (steps.parse(line) returns some(step) and dissolves_on_purpose(step, joint, layer, grid))
+    }
+  }
+
   @lines_read += 1
   parsed = steps.parse(line) catch e {
     @malformed += 1
@@ -38,6 +75,19 @@ pub fn Logbook.read_line(edit self, line: [u8], grid: Table) -> List<Text> {
   objections = @joints.record(@lines_read, step, grid)
   if objections.is_empty() { @accepted += 1 } else { @rejected += 1 }
   objections.map(objection => "rejected: {step.specimen}, {step.joint}: {explain(objection)}")
+}
+
+spec fn dissolves_on_purpose(step: Step, joint: Joint, layer: Layer, grid: Table) -> Bool {
+  step.specimen.key == joint.specimen.key
+    and step.joint.key == joint.name.key
+    and step.declared.has(layer.line)
+    and step.solvent() is some(solvent)
+    and grid.effect(solvent, layer.resin) == :dissolves
+}
+
+spec fn undeclared_error(step: Step, solvent: Name, layer: Layer) -> [u8] {
+  "rejected: {step.specimen.spelling}, {step.joint.spelling}: {solvent.spelling} would dissolve "
+    + "the {layer.resin.spelling} from line {layer.line}, which isn't declared"
 }
 
 fn explain(objection: Objection) -> Text {
