@@ -1,22 +1,49 @@
 // Lays out the layers that remain at the end of a log.
+part proofs/report
+
 import ./joints { Joint }
 import ./logbook { Logbook }
 import ./rules { Layer }
 
 // The counts at the end let the reader of a saved report see that steps were left out.
 pub fn render(book: Logbook) -> Text {
+  claim result == sections(book.joints.by_id.values()) + counts_line(book)
+
+  // However the report is laid out, no joint is missing from it.
+  claim every joint in book.joints.by_id.values() { result.bytes.contains(joint_entry(joint)) } by {
+    shows_joint(book.joints.by_id.values(), joint, counts_line(book))
+  }
+
+  spec all = book.joints.by_id.values()
+  spec var done = 0
   var by_specimen = Map<Text, Text>()
   for _, joint in book.joints.by_id {
-    edit section = by_specimen.get_or_insert(joint.specimen.key, "Specimen {joint.specimen}\n")
-    section.add(render_joint(joint))
+    invariant done + _rest.size() == all.size
+    invariant by_specimen.keys() == specimens(all[..done])
+    invariant every key, text in by_specimen { text == section(all[..done], key) }
+
+    prove joint == all[done]
+    edit text = by_specimen.get_or_insert(joint.specimen.key, "Specimen {joint.specimen}\n")
+    text.add(render_joint(joint))
+    spec done += 1
   }
 
   var report = ""
-  for _, section in by_specimen { report.add("{section}\n") }
+  for _, text in by_specimen { report.add("{text}\n") }
+  prove report == by_specimen.entry_list().flat_map(entry => entry.value.bytes + "\n")
+  proof flat_map_same(
+    by_specimen.entry_list(),
+    entry => entry.value.bytes + "\n",
+    specimens(all),
+    key => section(all, key) + "\n",
+  )
+  prove report == sections(all)
   report + render_counts(book)
 }
 
 fn render_counts(book: Logbook) -> Text {
+  claim result == counts_line(book)
+
   accepted = book.accepted.with_noun("step", "steps")
   rejected = book.rejected.with_commas()
   "{accepted} accepted, {rejected} rejected, {book.malformed.with_commas()} malformed\n"
@@ -24,12 +51,77 @@ fn render_counts(book: Logbook) -> Text {
 
 // Lists the newest layer first, as the layers lie on the joint.
 fn render_joint(joint: Joint) -> Text {
+  proved require joints.lines_rise(joint.layers)
+  claim result == joint_entry(joint)
+
   newest = joint.layers.last() else return "  {joint.name}: no consolidant\n"
   var text = "  {joint.name}: current consolidant {newest.resin}\n"
-  for layer in reverse joint.layers { text.add("    line {layer.line}: {describe(layer)}\n") }
+  prove joint.layers.max_by(layer => layer.line) == newest
+  spec heading = text
+  for at, layer in reverse joint.layers {
+    invariant text == heading + joint.layers[at..].reversed().flat_map(each => layer_line(each))
+
+    prove joint.layers[at..].reversed() == joint.layers[at + 1..].reversed() + [layer]
+    text.add("    line {layer.line}: {describe(layer)}\n")
+  }
+
   text
 }
 
 fn describe(layer: Layer) -> Text {
   if layer.carrier is some(solvent) { "{layer.resin} in {solvent}" } else { "{layer.resin}" }
+}
+
+// What the report has to say. These share no code with the functions above.
+spec fn sections(all: [Joint]) -> [u8] { specimens(all).flat_map(key => section(all, key) + "\n") }
+
+// The key of each specimen, once, in the order of their first joints.
+spec fn specimens(all: [Joint]) -> [Text] {
+  claim every key: Text {
+    result.has(key) == all.any(joint => joint.specimen.key == key)
+  }
+
+  last = all.last() else return []
+  earlier = specimens(all[..all.size - 1])
+  if earlier.has(last.specimen.key) { earlier } else { earlier + [last.specimen.key] }
+}
+
+spec fn section(all: [Joint], key: Text) -> [u8] {
+  own = all.filter(joint => joint.specimen.key == key)
+  first = own.first() else return []
+  "Specimen {first.specimen.spelling}\n" + own.flat_map(joint => joint_entry(joint))
+}
+
+// The current consolidant is chosen by its line number, and not by its place in the list.
+spec fn joint_entry(joint: Joint) -> [u8] {
+  status = match joint.layers.max_by(layer => layer.line) {
+    some(newest) => "current consolidant {newest.resin.spelling}"
+    none => "no consolidant"
+  }
+
+  "  {joint.name.spelling}: {status}\n"
+    + joint.layers.reversed().flat_map(layer => layer_line(layer))
+}
+
+spec fn layer_line(layer: Layer) -> [u8] {
+  carrier = if layer.carrier is some(solvent) { " in {solvent.spelling}" } else { "" }
+  "    line {layer.line}: {layer.resin.spelling}{carrier}\n"
+}
+
+spec fn counts_line(book: Logbook) -> [u8] {
+  decimal_with_commas(book.accepted)
+    + (if book.accepted == 1 { " step" } else { " steps" })
+    + " accepted, "
+    + decimal_with_commas(book.rejected)
+    + " rejected, "
+    + decimal_with_commas(book.malformed)
+    + " malformed\n"
+}
+
+// No layer is missing from its joint's entry.
+pub proof fn shows_layer(joint: Joint, layer: Layer) {
+  require joint.layers.has(layer)
+  claim joint_entry(joint).contains(layer_line(layer))
+
+  contains_piece(joint.layers.reversed(), layer, each => layer_line(each))
 }
