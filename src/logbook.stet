@@ -14,6 +14,7 @@ pub type Logbook {
 }
   // So the next line's number is one that no layer has.
   claim @lines_read >= 0 and @joints.is_from_first_lines(@lines_read)
+  claim @rejected >= 0 and @malformed >= 0
 
 pub fn Logbook.new() -> Logbook { Logbook { joints: Joints.new() } }
 

@@ -28,25 +28,56 @@ fn read_table(file: cli.File) -> Table {
   solubility.parse(lines)
 }
 
-// Prints each error as it's found.
 fn read_log(file: cli.File?, grid: Table) -> Logbook {
+  claim if succeeds { result.lines_read == check_line.calls.size }
+  claim if succeeds { result.has_errors() == io.print_error called }
+
   source = file?.text() else "<stdin>"
   var book = Logbook.new()
-  io.reader_or_stdin(file?.path()).each_line(line => {
-    errors = book.read_line(line, grid)
-    for error in errors { io.print_error("{source}:{book.lines_read}: {error}") }
-  })
-
+  io.reader_or_stdin(file?.path()).each_line(line => check_line(edit book, line, grid, source))
   book
 }
 
+// Reads the log's next line, and prints each of its errors after the line's number.
+fn check_line(edit book: Logbook, line: [u8], grid: Table, source: Str) {
+  spec line_number = old book.lines_read + 1
+
+  claim book.rejected + book.malformed
+    == old book.rejected + old book.malformed + if io.print_error called { 1 } else { 0 }
+  claim Logbook.read_line.calls.size == 1
+  claim any Logbook.read_line(_, given, _) returned errors {
+    given == line and io.print_error.calls.size == errors.size
+  }
+
+  claim before io.print_error(text) {
+    any Logbook.read_line returned errors {
+      errors.get(io.print_error.calls.size) is some(error)
+        and text == "{source}:{line_number}: {error}"
+    }
+  }
+
+  errors = book.read_line(line, grid)
+  for error in errors { io.print_error("{source}:{book.lines_read}: {error}") }
+}
+
 fn run(options: Options) -> u8 {
+  claim if succeeds {
+    result == if io.print_error called { 1 } else { 0 }
+  }
+
+  claim if succeeds {
+    any read_log returned book { io.printed() == report.render(book).bytes }
+  }
+
   book = read_log(options.log_file, read_table(options.table_file))
   io.with_stdout(add => add(report.render(book)))
   if book.has_errors() { 1 } else { 0 }
 }
 
 fn main() -> u8 {
+  claim every run returned code { result == code }
+  claim if run failed _ { result == 2 }
+
   options = cli.read<Options>("adhesive-log") catch e { return cli.report(e) }
   run(options) catch failure {
     table_name = options.table_file.text()
