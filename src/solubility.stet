@@ -7,15 +7,28 @@ pub type Effect = dissolves | spares | unknown
 
 // Substances are held by the keys of their names. The solvents are in the order of their columns.
 pub type Table { solvents: List<Text>, resins: Map<Text, Row> }
+  // No solvent has two columns, so one answer can't overwrite another.
+  claim every later in 0..@solvents.size { not @solvents[..later].has(@solvents[later]) }
+
+  // Each row has a cell for each solvent, and for nothing else.
+  claim every _, row in @resins { row.keys() == @solvents }
 
 // What each solvent does to one resin.
 type Row = Map<Text, Effect>
 
 pub type BadTable = empty | at_line(line: Int, reason: Text)
 
-pub fn Table.has_solvent(self, solvent: Name) -> Bool { @solvents.has(solvent.key) }
+pub fn Table.has_solvent(self, solvent: Name) -> Bool {
+  claim result == any column in @solvents { column == solvent.key }
 
-pub fn Table.has_resin(self, resin: Name) -> Bool { @resins.has(resin.key) }
+  @solvents.has(solvent.key)
+}
+
+pub fn Table.has_resin(self, resin: Name) -> Bool {
+  claim result == any key, _ in @resins { key == resin.key }
+
+  @resins.has(resin.key)
+}
 
 pub fn Table.effect(self, solvent: Name, resin: Name) -> Effect {
   // The answer is the pair's own cell, and without one it's unknown.
@@ -31,8 +44,30 @@ pub fn Table.effect(self, solvent: Name, resin: Name) -> Effect {
 
 // Fails at the first mistake, since no log can be trusted against a part of a table.
 pub fn parse(lines: [List<u8>]) -> Table {
+  // The table holds nothing that wasn't written: its columns are a line's, and so is each row.
+  claim if succeeds {
+    any line in lines {
+      words.split(line) returns cells and is_heading(cells, result.solvents)
+    }
+  }
+
+  claim if succeeds {
+    every resin, row in result.resins {
+      any line in lines {
+        words.split(line) returns cells and is_row(cells, resin, row)
+      }
+    }
+  }
+
+  // No line is passed over, so a damaged or contradictory row can't go unnoticed.
+  claim if succeeds {
+    every line in lines { is_read_into(result, line) }
+  }
+
   var parsed: Table? = none
   for index, line in lines {
+    invariant every done in lines[..index] { is_read_into(parsed, done) }
+
     add_line(edit parsed, line) catch e { fail BadTable.at_line(index + 1, e.reason) }
   }
 
@@ -40,6 +75,13 @@ pub fn parse(lines: [List<u8>]) -> Table {
 }
 
 fn add_line(edit parsed: Table?, line: [u8]) {
+  claim if succeeds { is_read_into(parsed, line) }
+  claim if succeeds and old parsed is some(earlier) {
+    parsed is some(grid)
+      and grid.solvents == earlier.solvents
+      and every resin, row in earlier.resins { identical(grid.resins.get(resin), some(row)) }
+  }
+
   cells = words.split(line)
   if cells.is_empty() { return }
 
@@ -47,6 +89,10 @@ fn add_line(edit parsed: Table?, line: [u8]) {
 }
 
 fn from_heading(cells: [Text]) -> Table {
+  claim if succeeds {
+    is_heading(cells, result.solvents) and result.resins.is_empty()
+  }
+
   if Name(cells[0]).key != "resin" {
     fail Malformed { reason: "expected a heading: the word 'resin', and then the solvents" }
   }
@@ -62,6 +108,19 @@ fn from_heading(cells: [Text]) -> Table {
 }
 
 fn Table.add_row(edit self, cells: [Text]) {
+  claim @solvents == old @solvents
+
+  // It adds one row, and replaces none.
+  claim if succeeds {
+    Name(cells[0]) returns resin
+      and not (old @resins).has(resin.key)
+      and @resins.get(resin.key) is some(row)
+      and is_row(cells, resin.key, row)
+      and every other: Text {
+        other == resin.key or identical(@resins.get(other), (old @resins).get(other))
+      }
+  }
+
   resin = Name(cells[0])
   if @has_resin(resin) { fail Malformed { reason: "{resin} already has a row" } }
 
@@ -72,15 +131,56 @@ fn Table.add_row(edit self, cells: [Text]) {
   }
 
   var row: Row = Map()
-  for column, answer in answers { row[@solvents[column]] = parse_effect(answer) }
+  for column, answer in answers {
+    invariant row.keys() == @solvents[..column]
+    invariant every at, effect in row.values() { answers[at].lower_ascii() == answer_for(effect) }
+
+    row[@solvents[column]] = parse_effect(answer)
+  }
+
   @resins[resin.key] = row
 }
 
 fn parse_effect(answer: Str) -> Effect {
+  claim if succeeds { answer.lower_ascii() == answer_for(result) }
+
   match answer.lower_ascii() {
     "yes" => :dissolves
     "no" => :spares
     "?" => :unknown
     else => fail Malformed { reason: "expected 'yes', 'no' or '?', but found '{answer}'" }
+  }
+}
+
+// Whether the line has no words, or is the table's heading or one of its rows.
+spec fn is_read_into(parsed: Table?, line: [u8]) -> Bool {
+  words.split(line) returns cells
+    and (cells.is_empty() or (parsed is some(grid) and grid.has_line(cells)))
+}
+
+spec fn Table.has_line(self, cells: [Text]) -> Bool {
+  is_heading(cells, @solvents) or any resin, row in @resins { is_row(cells, resin, row) }
+}
+
+spec fn is_heading(cells: [Text], solvents: [Text]) -> Bool {
+  cells.size == solvents.size + 1
+    and has_key(cells[0], "resin")
+    and every column, solvent in solvents { has_key(cells[column + 1], solvent) }
+}
+
+// Whether the words are the resin's name, and then the row's answers in the order of the columns.
+spec fn is_row(cells: [Text], resin: Text, row: Row) -> Bool {
+  cells.size == row.size + 1 and has_key(cells[0], resin) and every column, effect in row.values() {
+    cells[column + 1].lower_ascii() == answer_for(effect)
+  }
+}
+
+spec fn has_key(word: Text, key: Text) -> Bool { Name(word) returns name and name.key == key }
+
+spec fn answer_for(effect: Effect) -> [u8] {
+  match effect {
+    :dissolves => "yes"
+    :spares => "no"
+    :unknown => "?"
   }
 }
