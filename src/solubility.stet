@@ -44,20 +44,7 @@ pub fn Table.effect(self, solvent: Name, resin: Name) -> Effect {
 
 // Fails at the first mistake, since no log can be trusted against a part of a table.
 pub fn parse(lines: [List<u8>]) -> Table {
-  // The table holds nothing that wasn't written: its columns are a line's, and so is each row.
-  claim if succeeds {
-    any line in lines {
-      words.split(line) returns cells and is_heading(cells, result.solvents)
-    }
-  }
-
-  claim if succeeds {
-    every resin, row in result.resins {
-      any line in lines {
-        words.split(line) returns cells and is_row(cells, resin, row)
-      }
-    }
-  }
+  claim if succeeds { result.is_written_in(lines) }
 
   // No line is passed over, so a damaged or contradictory row can't go unnoticed.
   claim if succeeds {
@@ -66,6 +53,7 @@ pub fn parse(lines: [List<u8>]) -> Table {
 
   var parsed: Table? = none
   for index, line in lines {
+    invariant if parsed is some(grid) { grid.is_written_in(lines) }
     invariant every done in lines[..index] { is_read_into(parsed, done) }
 
     add_line(edit parsed, line) catch e { fail BadTable.at_line(index + 1, e.reason) }
@@ -150,6 +138,18 @@ fn parse_effect(answer: Str) -> Effect {
     "?" => :unknown
     else => fail Malformed { reason: "expected 'yes', 'no' or '?', but found '{answer}'" }
   }
+}
+
+// The table holds nothing that wasn't written: its columns come from a line, and so does each row.
+spec fn Table.is_written_in(self, lines: [List<u8>]) -> Bool {
+  (any line in lines {
+    words.split(line) returns cells and is_heading(cells, @solvents)
+  })
+    and every resin, row in @resins {
+      any line in lines {
+        words.split(line) returns cells and is_row(cells, resin, row)
+      }
+    }
 }
 
 // Whether the line has no words, or is the table's heading or one of its rows.

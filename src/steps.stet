@@ -25,6 +25,12 @@ pub fn Step.solvent(self) -> Name? {
 
 // Returns none for a line that's blank or only a comment.
 pub fn parse(line: [u8]) -> Step? {
+  // A line that has any words is never passed over, and its step is what those words say.
+  claim if succeeds {
+    words.split(line) returns written
+      and if result is some(step) { is_written_as(step, written) } else { written.is_empty() }
+  }
+
   all_words = words.split(line)
   if all_words.is_empty() { return none }
 
@@ -52,14 +58,16 @@ fn Cursor.action(edit self) -> Action {
 
 // Reads to the end of the line. Commas and spaces both separate the numbers.
 fn Cursor.declarations(edit self) -> Set<Int> {
+  claim if succeeds { declares(old @rest, result) }
+
   var lines = Set<Int>()
   if @rest.is_empty() { return lines }
   if not @skip("dissolving") { fail @expected("the end of the step") }
 
-  for word in @rest {
-    for digits in word.split(',') {
-      if not digits.is_empty() { lines.add(line_number(digits)) }
-    }
+  for at, word in @rest {
+    invariant every done in @rest[..at] { is_all_in(done.parts(','), lines) }
+
+    add_line_numbers(edit lines, word)
   }
 
   if lines.is_empty() {
@@ -69,7 +77,22 @@ fn Cursor.declarations(edit self) -> Set<Int> {
   lines
 }
 
+fn add_line_numbers(edit lines: Set<Int>, word: Str) {
+  claim if succeeds { is_all_in(word.parts(','), lines) }
+  claim if succeeds {
+    every line: Int {
+      lines.has(line) == ((old lines).has(line) or has_number(word.parts(','), line))
+    }
+  }
+
+  for digits in word.split(',') {
+    if not digits.is_empty() { lines.add(line_number(digits)) }
+  }
+}
+
 fn line_number(digits: Str) -> Int {
+  claim if succeeds { digits.parse_digits(10) == result }
+
   if digits.parse_digits(10) is some(number) and number >= 1 { return number }
   fail Malformed { reason: "expected the line number of a layer, but found '{digits}'" }
 }
@@ -91,4 +114,52 @@ fn Cursor.skip(edit self, keyword: Str) -> Bool {
 fn Cursor.expected(self, what: Str) -> Malformed {
   word = @rest.first() else return Malformed { reason: "expected {what}, but the line ends" }
   Malformed { reason: "expected {what}, but found '{word}'" }
+}
+
+// The grammar, read from the step's side. It accounts for every word, so no solvent can be dropped.
+spec fn is_written_as(step: Step, written: [Text]) -> Bool {
+  is_name_at(written, 0, step.specimen)
+    and is_name_at(written, 1, step.joint)
+    and match step.action {
+      :apply(resin, none) => is_keyword_at(written, 2, "apply")
+        and is_name_at(written, 3, resin)
+        and declares(written[4..], step.declared)
+      :apply(resin, some(carrier)) => is_keyword_at(written, 2, "apply")
+        and is_name_at(written, 3, resin)
+        and is_keyword_at(written, 4, "in")
+        and is_name_at(written, 5, carrier)
+        and declares(written[6..], step.declared)
+      :wash(solvent) => is_keyword_at(written, 2, "wash")
+        and is_keyword_at(written, 3, "with")
+        and is_name_at(written, 4, solvent)
+        and declares(written[5..], step.declared)
+    }
+}
+
+spec fn is_name_at(written: [Text], at: Int, name: Name) -> Bool {
+  0 <= at < written.size and Name(written[at]) returns found and found == name
+}
+
+spec fn is_keyword_at(written: [Text], at: Int, keyword: Str) -> Bool {
+  0 <= at < written.size and written[at].equals_no_case_ascii(keyword)
+}
+
+// Whether the words at the end of a step declare these lines, and no others.
+spec fn declares(ending: [Text], lines: Set<Int>) -> Bool {
+  if ending.is_empty() { return lines.is_empty() }
+  is_keyword_at(ending, 0, "dissolving")
+    and (every word in ending[1..] { is_all_in(word.parts(','), lines) })
+    and (every line in lines {
+      any word in ending[1..] { has_number(word.parts(','), line) }
+    })
+}
+
+spec fn is_all_in(numbers: [[u8]], lines: Set<Int>) -> Bool {
+  every digits in numbers {
+    digits.is_empty() or (digits.parse_digits(10) is some(line) and lines.has(line))
+  }
+}
+
+spec fn has_number(numbers: [[u8]], line: Int) -> Bool {
+  any digits in numbers { digits.parse_digits(10) == line }
 }

@@ -6,8 +6,16 @@ pub data Malformed { reason: Text }
 
 // Returns the words before any comment. A word in double quotes may hold spaces.
 pub fn split(line: [u8]) -> List<Text> {
+  // Only a blank line or a comment has no words.
+  claim if succeeds and result.is_empty() {
+    line.utf8() is some(text)
+      and (unicode.trim(text).is_empty() or unicode.trim(text).starts_with("#"))
+  }
+
   var words = List<Text>(), rest = unicode.trim(printable_text(line))
   while not rest.is_empty() and not starts_comment(rest) {
+    invariant if words.is_empty() { line.utf8() is some(text) and rest == unicode.trim(text) }
+
     (word, after) = if rest.strip_prefix("\"") is some(inside) {
       cut_quoted(inside)
     } else {
@@ -39,7 +47,7 @@ fn printable_text(line: [u8]) -> Str {
 // A comment's # has to stand apart, so that a step on specimen #12 isn't skipped as a comment.
 fn starts_comment(text: Str) -> Bool {
   (first, _) = unicode.split_prefix_where(text, char => not char.is_space())
-  first.bytes.all(byte => byte == '#')
+  text.starts_with("#") and first.bytes.all(byte => byte == '#')
 }
 
 fn cut_bare(text: Str) -> (Str, Str) {
