@@ -74,11 +74,11 @@ test "the help gives the grammar" with scenarios {
   })
 }
 
-test "matches a plain model" (answers: Answers, entries: List<Entry>) with scenarios {
-  expected = Model(answers, entries)
+test "matches a plain model" (answers: Answers, entries: List<Entry>, seed: u64) with scenarios {
+  var expected = Model(answers, entries, seed)
   with_tool(() => {
-    write_file("table", expected.table_text())
-    actual = run_command("table", input: expected.log.join("\n"))
+    write_file("table", expected.table_file())
+    actual = run_command("table", input: expected.log_file())
     expect actual.stdout == expected.report()
     expect actual.exit_code == if expected.bad_lines.is_empty() { 0 } else { 1 }
 

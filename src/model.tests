@@ -1,5 +1,13 @@
 // A slow, plain model of the spec, which shares no code with the program. It keeps the layers of
 // all joints in one list, and writes out the table and the log that the program is then given.
+// It knows things by number, so it never has to match one spelling with another.
+import ./pen { Pen }
+
+// The names in each list are different, though some are barely so, and some are also keywords.
+const specimen_names: List<Text> = ["#h-204", "h204"]
+const joint_names: List<Text> = ["left côte", "left cote"]
+const resin_names: List<Text> = ["paraloid b-72", "paraloid b72", "in", "paraloid"]
+const solvent_names: List<Text> = ["white spirit", "1,2-dichloroéthane", "weißgeist", "dissolving"]
 
 type Answer = yes | no | unsure
 
@@ -15,31 +23,35 @@ type Work =
   | solution(resin: Substance, solvent: Substance)
   | wash(solvent: Substance)
 
-data Place { is_second_specimen: Bool, is_second_joint: Bool }
+type OneOfTwo = Int where 0 <= it <= 1
+data Place { specimen: OneOfTwo, joint: OneOfTwo }
 pub type Entry = step(Place, Work, Slip?) | comment | nonsense
 
-data Coat { place: Place, line: Int, resin: Substance, label: Text }
+// These hold names as the step that made them spelled them.
+data Coat { place: Place, line: Int, resin: Substance, resin_name: Text, label: Text }
+data Site { place: Place, specimen: Text, joint: Text }
 
 pub type Model {
   answers: Answers,
+  pen: Pen,
   coats: List<Coat> = [],
-  places: List<Place> = [],
+  sites: List<Site> = [],
   accepted: Int = 0,
   rejected: Int = 0,
   malformed: Int = 0,
-  pub readonly log: List<Text> = [],
+  log: List<List<u8>> = [],
   pub readonly bad_lines: Set<Int> = Set(),
   pub readonly undeclared_errors: List<Text> = [],
 }
 
-pub fn Model.new(answers: Answers, entries: [Entry]) -> Model {
-  var model = Model { answers }
+pub fn Model.new(answers: Answers, entries: [Entry], seed: u64) -> Model {
+  var model = Model { answers, pen: Pen(seed) }
   for index, entry in entries {
     match entry {
       :step(place, work, slip) => model.take_step(index + 1, place, work, slip)
-      :comment => model.log.push("# S0 J0 wash with V0")
+      :comment => model.write([])
       :nonsense => {
-        model.log.push("S0 J0 apply R0 in")
+        model.write(["S0", "J0", "apply", "R0", "in"])
         model.bad_lines.add(index + 1)
         model.malformed += 1
       }
@@ -49,19 +61,13 @@ pub fn Model.new(answers: Answers, entries: [Entry]) -> Model {
   model
 }
 
-fn Place.specimen(self) -> Str {
-  if @is_second_specimen { "S1" } else { "S0" }
-}
-
-fn Place.joint(self) -> Str {
-  if @is_second_joint { "J1" } else { "J0" }
-}
+fn Model.write(edit self, words: [Text]) { @log.push(@pen.line(words).into_bytes()) }
 
 fn Model.take_step(edit self, line: Int, place: Place, work: Work, slip: Slip?) {
-  (resin, solvent, label): (Substance?, Substance?, Text) = match work {
-    :coat(r) => (r, none, "R{r}")
-    :solution(r, v) => (r, v, "R{r} in V{v}")
-    :wash(v) => (none, v, "V{v}")
+  (resin, solvent): (Substance?, Substance?) = match work {
+    :coat(r) => (r, none)
+    :solution(r, v) => (r, v)
+    :wash(v) => (none, v)
   }
 
   here = @coats.filter(coat => coat.place == place)
@@ -69,20 +75,33 @@ fn Model.take_step(edit self, line: Int, place: Place, work: Work, slip: Slip?) 
   lost = dissolved.map(coat => coat.line)
   declared = with_slip(lost, slip)
 
-  verb = if resin is none { "wash with" } else { "apply" }
-  clause = if declared.is_empty() {
-    ""
-  } else {
-    " dissolving " + declared.map(n => "{n}").join(", ")
+  specimen = @pen.name(specimen_names[place.specimen])
+  joint = @pen.name(joint_names[place.joint])
+  resin_name = @pen.name(resin_names[resin else 0])
+  solvent_name = @pen.name(solvent_names[solvent else 0])
+  var words: List<Text> = [specimen.typed, joint.typed]
+  words.append(match work {
+    :coat(_) => [@pen.keyword("apply"), resin_name.typed]
+    :solution(_, _) => [
+      @pen.keyword("apply"),
+      resin_name.typed,
+      @pen.keyword("in"),
+      solvent_name.typed,
+    ]
+    :wash(_) => [@pen.keyword("wash"), @pen.keyword("with"), solvent_name.typed]
+  })
+
+  if not declared.is_empty() {
+    words.append([@pen.keyword("dissolving"), @pen.numbers(declared)])
   }
 
-  @log.push("{place.specimen()} {place.joint()} {verb} {label}{clause}")
+  @write(words)
 
   for coat in dissolved {
-    if solvent is some(v) and not declared.has(coat.line) {
+    if not declared.has(coat.line) {
       @undeclared_errors.push(
-        "<stdin>:{line}: rejected: {place.specimen()}, {place.joint()}: "
-          + "V{v} would dissolve the R{coat.resin} from line {coat.line}, which isn't declared"
+        "<stdin>:{line}: rejected: {specimen.shown}, {joint.shown}: {solvent_name.shown} would "
+          + "dissolve the {coat.resin_name} from line {coat.line}, which isn't declared"
       )
     }
   }
@@ -95,9 +114,15 @@ fn Model.take_step(edit self, line: Int, place: Place, work: Work, slip: Slip?) 
   }
 
   @accepted += 1
-  @places.push_unique(place)
+  if not @sites.any(site => site.place == place) {
+    @sites.push(Site { place, specimen: specimen.shown, joint: joint.shown })
+  }
+
   @coats.retain(coat => not lost.has(coat.line))
-  if resin is some(r) { @coats.push(Coat { place, line, resin: r, label }) }
+  if resin is some(r) {
+    label = resin_name.shown + if solvent is none { "" } else { " in {solvent_name.shown}" }
+    @coats.push(Coat { place, line, resin: r, resin_name: resin_name.shown, label })
+  }
 }
 
 fn Model.says(self, solvent: Substance?, coat: Coat, answer: Answer) -> Bool {
@@ -119,29 +144,34 @@ table cell(answer: Answer) -> Str {
   :unsure => "?"
 }
 
-pub fn Model.table_text(self) -> Text {
-  var text = "resin V0 V1 V2\n"
-  for resin, row in @answers {
-    text.add("R{resin} {row.map(answer => cell(answer)).join(" ")}\n")
+pub fn Model.table_file(edit self) -> List<u8> {
+  var heading = [@pen.keyword("resin")] + solvent_names[..3].map(name => @pen.name(name).typed)
+  var lines: List<List<u8>> = [@pen.line(heading).into_bytes()]
+  for resin, row in copy @answers {
+    words = [@pen.name(resin_names[resin]).typed] + row.map(answer => @pen.keyword(cell(answer)))
+    lines.push(@pen.line(words).into_bytes())
   }
 
-  text
+  @pen.file(lines)
 }
 
+pub fn Model.log_file(edit self) -> List<u8> { @pen.file(@log) }
+
 pub fn Model.report(self) -> Text {
-  var specimens = List<Text>(), text = ""
-  for place in @places { specimens.push_unique(place.specimen()) }
+  var specimens = List<Int>(), text = ""
+  for site in @sites { specimens.push_unique(site.place.specimen) }
   for specimen in specimens {
-    text.add("Specimen {specimen}\n")
-    for place in @places.filter(each => each.specimen() == specimen) {
-      coats = @coats.filter(coat => coat.place == place).sorted_by(coat => -coat.line)
+    sites = @sites.filter(site => site.place.specimen == specimen)
+    text.add("Specimen {sites[0].specimen}\n")
+    for site in sites {
+      coats = @coats.filter(coat => coat.place == site.place).sorted_by(coat => -coat.line)
       status = if coats.is_empty() {
         "no consolidant"
       } else {
-        "current consolidant R{coats[0].resin}"
+        "current consolidant {coats[0].resin_name}"
       }
 
-      text.add("  {place.joint()}: {status}\n")
+      text.add("  {site.joint}: {status}\n")
       for coat in coats { text.add("    line {coat.line}: {coat.label}\n") }
     }
 

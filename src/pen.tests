@@ -1,0 +1,82 @@
+// Writes names, lines and files in all the ways that README.md and NOTES.md say mean the same. It
+// uses neither the program's code nor the unicode package.
+import random
+
+pub type Pen { rng: random.Rng }
+
+// A name as it's typed in a file, and as the program should show it.
+pub data Spelling { typed: Text, shown: Text }
+
+pub fn Pen.new(seed: u64) -> Pen { Pen { rng: random.new(seed) } }
+
+pub fn Pen.below(edit self, count: Int) -> Int { @rng.below(count) }
+
+pub fn Pen.pick(edit self, choices: [Str]) -> Text { choices[@below(choices.size)] }
+
+// The name is given in lower case.
+pub fn Pen.name(edit self, name: Str) -> Spelling {
+  var typed = "", shown = ""
+  for char in name.chars {
+    letter = @letter(char)
+    invisible = if @below(12) == 0 { @pick(["\u{200b}", "\u{ad}", "\u{feff}"]) } else { "" }
+    typed.add((if char == ' ' { @space() } else { letter }) + invisible)
+    shown.add(letter + invisible)
+  }
+
+  if name.has(' ') or name.starts_with("#") or @below(3) == 0 {
+    typed = "\"{@margin()}{typed}{@margin()}\""
+  }
+
+  Spelling { typed, shown }
+}
+
+fn Pen.letter(edit self, char: Char) -> Text {
+  match char {
+    'é' => @pick(["é", "É", "e\u{301}", "E\u{301}"])
+    'ô' => @pick(["ô", "Ô", "o\u{302}", "O\u{302}"])
+    'ß' => @pick(["ß", "SS"])
+    else => @keyword("{char}")
+  }
+}
+
+pub fn Pen.keyword(edit self, word: Str) -> Text { @pick([word, word.upper_ascii()]) }
+
+fn Pen.space(edit self) -> Text { @pick([" ", " ", "   ", "\t", "\u{a0}", " \u{3000}"]) }
+
+fn Pen.margin(edit self) -> Text { @pick(["", "", " ", "\t "]) }
+
+// Writes the numbers in either order, and repeats some.
+pub fn Pen.numbers(edit self, numbers: [Int]) -> Text {
+  var text = ""
+  for number in if @below(2) == 0 { copy numbers } else { numbers.reversed() } {
+    for _ in 0..=@below(2) {
+      if not text.is_empty() { text.add(@pick([", ", ",", " ", " , "])) }
+      text.add("{number}")
+    }
+  }
+
+  text
+}
+
+// Most comments would change the line's meaning if they were read as a part of it.
+pub fn Pen.line(edit self, words: [Text]) -> Text {
+  var line = @margin()
+  for index, word in words {
+    line.add(if index == 0 { word } else { @space() + word })
+  }
+
+  if @below(2) == 0 { return line + @margin() }
+
+  if not words.is_empty() { line.add(@space()) }
+  line + @pick(["#", "# dissolving 1, 2, 3", "### in \"white spirit\"", "#\tno", "# a 5\" crack"])
+}
+
+pub fn Pen.file(edit self, lines: [List<u8>]) -> List<u8> {
+  var file = @pick(["", "\u{feff}"]).into_bytes()
+  for index, line in lines {
+    file.extend(line)
+    if index < lines.size - 1 or @below(2) == 0 { file.extend(@pick(["\n", "\r\n"])) }
+  }
+
+  file
+}
