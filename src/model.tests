@@ -1,7 +1,7 @@
 // A slow, plain model of the spec, which shares no code with the program. It keeps the layers of
 // all joints in one list, and writes out the table and the log that the program is then given.
 // It knows things by number, so it never has to match one spelling with another.
-import ./pen { Pen }
+import ./pen { Blot, Pen, Spelling }
 
 // The names in each list are different, though some are barely so, and some are also keywords.
 const specimen_names: List<Text> = ["#h-204", "h204"]
@@ -25,7 +25,20 @@ type Work =
 
 type OneOfTwo = Int where 0 <= it <= 1
 data Place { specimen: OneOfTwo, joint: OneOfTwo }
-pub type Entry = step(Place, Work, Slip?) | comment | nonsense
+
+// How a step's line is spoiled. Had it been read all the same, it would usually have been valid.
+type Mistake = blot(Blot) | cut_short | no_verb | no_keyword | bad_declaration
+
+pub type Entry = step(Place, Work, Slip?) | spoiled(Place, Work, Mistake) | comment
+
+// The names and words of one step.
+data Draft {
+  specimen: Spelling,
+  joint: Spelling,
+  resin: Spelling,
+  solvent: Spelling,
+  words: List<Text>,
+}
 
 // These hold names as the step that made them spelled them.
 data Coat { place: Place, line: Int, resin: Substance, resin_name: Text, label: Text }
@@ -49,12 +62,8 @@ pub fn Model.new(answers: Answers, entries: [Entry], seed: u64) -> Model {
   for index, entry in entries {
     match entry {
       :step(place, work, slip) => model.take_step(index + 1, place, work, slip)
+      :spoiled(place, work, mistake) => model.spoil_step(index + 1, place, work, mistake)
       :comment => model.write([])
-      :nonsense => {
-        model.write(["S0", "J0", "apply", "R0", "in"])
-        model.bad_lines.add(index + 1)
-        model.malformed += 1
-      }
     }
   }
 
@@ -63,50 +72,87 @@ pub fn Model.new(answers: Answers, entries: [Entry], seed: u64) -> Model {
 
 fn Model.write(edit self, words: [Text]) { @log.push(@pen.line(words).into_bytes()) }
 
-fn Model.take_step(edit self, line: Int, place: Place, work: Work, slip: Slip?) {
-  (resin, solvent): (Substance?, Substance?) = match work {
-    :coat(r) => (r, none)
-    :solution(r, v) => (r, v)
-    :wash(v) => (none, v)
-  }
+fn Work.resin(self) -> Substance? {
+  if self is :coat(resin) | :solution(resin, _) { resin } else { none }
+}
 
-  here = @coats.filter(coat => coat.place == place)
-  dissolved = here.filter(coat => @says(solvent, coat, :yes))
-  lost = dissolved.map(coat => coat.line)
-  declared = with_slip(lost, slip)
+fn Work.solvent(self) -> Substance? {
+  if self is :solution(_, solvent) | :wash(solvent) { solvent } else { none }
+}
 
+fn Model.draft(edit self, place: Place, work: Work, declared: [Int]) -> Draft {
   specimen = @pen.name(specimen_names[place.specimen])
   joint = @pen.name(joint_names[place.joint])
-  resin_name = @pen.name(resin_names[resin else 0])
-  solvent_name = @pen.name(solvent_names[solvent else 0])
+  resin = @pen.name(resin_names[work.resin() else 0])
+  solvent = @pen.name(solvent_names[work.solvent() else 0])
   var words: List<Text> = [specimen.typed, joint.typed]
   words.append(match work {
-    :coat(_) => [@pen.keyword("apply"), resin_name.typed]
-    :solution(_, _) => [
-      @pen.keyword("apply"),
-      resin_name.typed,
-      @pen.keyword("in"),
-      solvent_name.typed,
-    ]
-    :wash(_) => [@pen.keyword("wash"), @pen.keyword("with"), solvent_name.typed]
+    :coat(_) => [@pen.keyword("apply"), resin.typed]
+    :solution(_, _) => [@pen.keyword("apply"), resin.typed, @pen.keyword("in"), solvent.typed]
+    :wash(_) => [@pen.keyword("wash"), @pen.keyword("with"), solvent.typed]
   })
 
   if not declared.is_empty() {
     words.append([@pen.keyword("dissolving"), @pen.numbers(declared)])
   }
 
+  Draft { specimen, joint, resin, solvent, words }
+}
+
+// The layers on the joint for which the table gives this answer.
+fn Model.coats_met(self, place: Place, work: Work, answer: Answer) -> List<Coat> {
+  solvent = work.solvent() else return []
+  @coats.filter(
+    coat => coat.place == place and solvent < 3 and @answers[coat.resin][solvent] == answer
+  )
+}
+
+fn Model.spoil_step(edit self, line: Int, place: Place, work: Work, mistake: Mistake) {
+  lost = @coats_met(place, work, :yes).map(coat => coat.line)
+  var words = @draft(place, work, lost).words
+  match mistake {
+    :blot(_) => {}
+    :cut_short => {
+      // The first four words of a solution are a sound step, so it isn't cut there.
+      sizes: List<Int> = match work {
+        :coat(_) => [1, 2, 3]
+        :solution(_, _) => [1, 2, 3, 5]
+        :wash(_) => [1, 2, 3, 4]
+      }
+
+      words.truncate(sizes[@pen.below(sizes.size)])
+    }
+    :no_verb => words.remove(2)
+    :no_keyword => if work is :wash(_) { words[3] = "in" } else { words.insert(4, "with") }
+    :bad_declaration => {
+      if lost.is_empty() { words.push("dissolving") }
+      words.push(@pen.pick(["0", "-1", "+1", "1.5", "1;2", "all", "99999999999999999999"]))
+    }
+  }
+
+  if mistake is :blot(blot) { @log.push(@pen.blotted(words, blot)) } else { @write(words) }
+  @bad_lines.add(line)
+  @malformed += 1
+}
+
+fn Model.take_step(edit self, line: Int, place: Place, work: Work, slip: Slip?) {
+  dissolved = @coats_met(place, work, :yes)
+  lost = dissolved.map(coat => coat.line)
+  declared = with_slip(lost, slip)
+  Draft { specimen, joint, resin, solvent, words } = @draft(place, work, declared)
   @write(words)
 
   for coat in dissolved {
     if not declared.has(coat.line) {
       @undeclared_errors.push(
-        "<stdin>:{line}: rejected: {specimen.shown}, {joint.shown}: {solvent_name.shown} would "
+        "<stdin>:{line}: rejected: {specimen.shown}, {joint.shown}: {solvent.shown} would "
           + "dissolve the {coat.resin_name} from line {coat.line}, which isn't declared"
       )
     }
   }
 
-  is_unknown = resin == 3 or solvent == 3 or here.any(coat => @says(solvent, coat, :unsure))
+  is_unknown =
+    work.resin() == 3 or work.solvent() == 3 or not @coats_met(place, work, :unsure).is_empty()
   if is_unknown or Set.of(declared) != Set.of(lost) {
     @bad_lines.add(line)
     @rejected += 1
@@ -119,14 +165,10 @@ fn Model.take_step(edit self, line: Int, place: Place, work: Work, slip: Slip?) 
   }
 
   @coats.retain(coat => not lost.has(coat.line))
-  if resin is some(r) {
-    label = resin_name.shown + if solvent is none { "" } else { " in {solvent_name.shown}" }
-    @coats.push(Coat { place, line, resin: r, resin_name: resin_name.shown, label })
+  if work.resin() is some(r) {
+    label = resin.shown + if work is :coat(_) { "" } else { " in {solvent.shown}" }
+    @coats.push(Coat { place, line, resin: r, resin_name: resin.shown, label })
   }
-}
-
-fn Model.says(self, solvent: Substance?, coat: Coat, answer: Answer) -> Bool {
-  solvent is some(v) and v < 3 and @answers[coat.resin][v] == answer
 }
 
 fn with_slip(lines: [Int], slip: Slip?) -> List<Int> {

@@ -7,6 +7,17 @@ pub type Pen { rng: random.Rng }
 // A name as it's typed in a file, and as the program should show it.
 pub data Spelling { typed: Text, shown: Text }
 
+// Mistakes that spoil a line of either file.
+pub type Blot =
+  | open_quote
+  | inner_quote
+  | joined_quote
+  | bare_hash
+  | blank_name
+  | extra_word
+  | control_character
+  | not_utf8
+
 pub fn Pen.new(seed: u64) -> Pen { Pen { rng: random.new(seed) } }
 
 pub fn Pen.below(edit self, count: Int) -> Int { @rng.below(count) }
@@ -69,6 +80,25 @@ pub fn Pen.line(edit self, words: [Text]) -> Text {
 
   if not words.is_empty() { line.add(@space()) }
   line + @pick(["#", "# dissolving 1, 2, 3", "### in \"white spirit\"", "#\tno", "# a 5\" crack"])
+}
+
+// Writes a line that would be sound without the blot. Its first word is a name.
+pub fn Pen.blotted(edit self, sound: [Text], blot: Blot) -> List<u8> {
+  var words = copy sound, ending = List<u8>()
+  at = @below(words.size)
+  match blot {
+    :open_quote => return (words.join(" ") + @pick([" \"", " \"# loose"])).into_bytes()
+    :inner_quote => words[at] = "x{words[at]}\""
+    :joined_quote => words[at] = "\"x\"{words[at]}"
+    :bare_hash => words.insert([0, at, words.size][@below(3)], "#12")
+    :blank_name => words[0] = @pick(["\"\"", "\" \"", "\u{200b}"])
+    :extra_word => words.push(@pick(["0", "in", "weißgeist"]))
+    :control_character =>
+      ending = (" # " + @pick(["\u{0}", "\u{1b}", "\u{85}", "\u{202e}", "\rx"])).into_bytes()
+    :not_utf8 => ending = concat([" # c", [0xf4], "te"])
+  }
+
+  @line(words).into_bytes() + ending
 }
 
 pub fn Pen.file(edit self, lines: [List<u8>]) -> List<u8> {
