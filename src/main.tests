@@ -1,6 +1,8 @@
 // These tests run the real main on a simulated machine.
 import server/scenarios { CommandResult, run_command, write_file }
-import ./model { Answers, Entry, Model }
+import ./charts { Answers, Chart, Damage }
+import ./model { Entry, Model }
+import ./pen { Pen }
 import ./samples
 
 fn with_tool(scene: fn()) {
@@ -87,5 +89,18 @@ test "matches a plain model" (answers: Answers, entries: List<Entry>, seed: u64)
       == expected.bad_lines
     expect errors.filter(error => error.ends_with("isn't declared")).join("\n")
       == expected.undeclared_errors.join("\n")
+  })
+}
+
+test "a damaged table stops the run at its bad line" (answers: Answers, damage: Damage, seed: u64)
+    with scenarios {
+  var writer = Pen(seed)
+  chart = Chart(answers, edit writer, at_least: 1)
+  (file, bad_line) = chart.damaged_file(damage, edit writer)
+  with_tool(() => {
+    write_file("table", file)
+    actual = run_command("table", input: "T-1 jaw apply paraloid\n")
+    expect actual.exit_code == 2 and actual.stdout == ""
+    expect actual.stderr.starts_with("table:{bad_line}: ") and actual.stderr.lines().size == 1
   })
 }

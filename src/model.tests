@@ -1,19 +1,12 @@
 // A slow, plain model of the spec, which shares no code with the program. It keeps the layers of
 // all joints in one list, and writes out the table and the log that the program is then given.
 // It knows things by number, so it never has to match one spelling with another.
+import ./charts { Answer, Answers, Chart, Substance, resin_names, solvent_names }
 import ./pen { Blot, Pen, Spelling }
 
-// The names in each list are different, though some are barely so, and some are also keywords.
+// The names in each list are different, though barely so.
 const specimen_names: List<Text> = ["#h-204", "h204"]
 const joint_names: List<Text> = ["left côte", "left cote"]
-const resin_names: List<Text> = ["paraloid b-72", "paraloid b72", "in", "paraloid"]
-const solvent_names: List<Text> = ["white spirit", "1,2-dichloroéthane", "weißgeist", "dissolving"]
-
-type Answer = yes | no | unsure
-
-// The table has resins and solvents 0 to 2, so number 3 is missing from it.
-type Substance = Int where 0 <= it <= 3
-pub type Answers = [[Answer; 3]; 3]
 
 // How a step's declarations differ from what it dissolves. Random lines would seldom be right.
 type Slip = forgets_oldest | forgets_all | adds(u8)
@@ -45,7 +38,7 @@ data Coat { place: Place, line: Int, resin: Substance, resin_name: Text, label: 
 data Site { place: Place, specimen: Text, joint: Text }
 
 pub type Model {
-  answers: Answers,
+  chart: Chart,
   pen: Pen,
   coats: List<Coat> = [],
   sites: List<Site> = [],
@@ -58,7 +51,9 @@ pub type Model {
 }
 
 pub fn Model.new(answers: Answers, entries: [Entry], seed: u64) -> Model {
-  var model = Model { answers, pen: Pen(seed) }
+  var writer = Pen(seed)
+  chart = Chart(answers, edit writer)
+  var model = Model { chart, pen: writer }
   for index, entry in entries {
     match entry {
       :step(place, work, slip) => model.take_step(index + 1, place, work, slip)
@@ -102,9 +97,8 @@ fn Model.draft(edit self, place: Place, work: Work, declared: [Int]) -> Draft {
 // The layers on the joint for which the table gives this answer.
 fn Model.coats_met(self, place: Place, work: Work, answer: Answer) -> List<Coat> {
   solvent = work.solvent() else return []
-  @coats.filter(
-    coat => coat.place == place and solvent < 3 and @answers[coat.resin][solvent] == answer
-  )
+  if not @chart.solvents.has(solvent) { return [] }
+  @coats.filter(coat => coat.place == place and @chart.answers[coat.resin][solvent] == answer)
 }
 
 fn Model.spoil_step(edit self, line: Int, place: Place, work: Work, mistake: Mistake) {
@@ -151,8 +145,9 @@ fn Model.take_step(edit self, line: Int, place: Place, work: Work, slip: Slip?) 
     }
   }
 
-  is_unknown =
-    work.resin() == 3 or work.solvent() == 3 or not @coats_met(place, work, :unsure).is_empty()
+  is_unknown = (work.resin() is some(r) and not @chart.resins.has(r))
+    or (work.solvent() is some(v) and not @chart.solvents.has(v))
+    or not @coats_met(place, work, :unsure).is_empty()
   if is_unknown or Set.of(declared) != Set.of(lost) {
     @bad_lines.add(line)
     @rejected += 1
@@ -180,22 +175,7 @@ fn with_slip(lines: [Int], slip: Slip?) -> List<Int> {
   }
 }
 
-table cell(answer: Answer) -> Str {
-  :yes    => "yes"
-  :no     => "no"
-  :unsure => "?"
-}
-
-pub fn Model.table_file(edit self) -> List<u8> {
-  var heading = [@pen.keyword("resin")] + solvent_names[..3].map(name => @pen.name(name).typed)
-  var lines: List<List<u8>> = [@pen.line(heading).into_bytes()]
-  for resin, row in copy @answers {
-    words = [@pen.name(resin_names[resin]).typed] + row.map(answer => @pen.keyword(cell(answer)))
-    lines.push(@pen.line(words).into_bytes())
-  }
-
-  @pen.file(lines)
-}
+pub fn Model.table_file(edit self) -> List<u8> { @chart.file(edit @pen) }
 
 pub fn Model.log_file(edit self) -> List<u8> { @pen.file(@log) }
 
