@@ -27,6 +27,13 @@ same "$(cat out err)" 'Specimen T-1
 check 2 table missing
 same "$(cat out err)" 'adhesive-log: missing: no such file or folder'
 
+# A report that's lost isn't a success.
+if [ -c /dev/full ]; then
+  code=0
+  "$PROGRAM" table < /dev/null > /dev/full 2> err || code=$?
+  same "$code $(cat err)" '2 adhesive-log: standard output: the disk is full'
+fi
+
 # One layer is buried under 10,000 others.
 awk 'BEGIN {
   print "T-1 jaw apply B-72"
