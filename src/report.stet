@@ -56,12 +56,14 @@ fn render_joint(joint: Joint) -> Text {
 
   newest = joint.layers.last() else return "  {joint.name}: no consolidant\n"
   var text = "  {joint.name}: current consolidant {newest.resin}\n"
+
+  // The last layer is the newest only because the line numbers rise.
   prove joint.layers.max_by(layer => layer.line) == newest
+
   spec heading = text
   for at, layer in reverse joint.layers {
     invariant text == heading + joint.layers[at..].reversed().flat_map(each => layer_line(each))
 
-    prove joint.layers[at..].reversed() == joint.layers[at + 1..].reversed() + [layer]
     text.add("    line {layer.line}: {describe(layer)}\n")
   }
 
