@@ -17,6 +17,7 @@
 4. What the table doesn't say is never assumed safe.
 5. The report shows every remaining layer, with the newest as the joint's current consolidant.
 6. No step is left out silently: each is either applied or reported, and then the exit code isn't 0.
+7. A layer's number is that of the line that applied it, so no two layers share one.
 
 ## Other rules
 - A step that names a substance missing from the table is rejected, even on a bare joint.
@@ -27,8 +28,9 @@
 - Line numbers count blank lines and comments. Commas or spaces separate them, and repeats are harmless.
 - A joint exists from its first accepted step. One without layers is reported with "no consolidant".
 - Specimens and joints are reported in the order, and the spelling, of their first accepted steps.
-- Names also ignore spacing, invisible characters and how an accent is encoded. Any other difference,
-  such as a typing mistake in a joint's name, makes a different name.
+- Names also ignore how much space is around their words, the invisible characters that Unicode calls
+  ignorable, and how an accent is encoded. Any other difference, such as a typing mistake or a space
+  that's left out, makes a different name.
 - A word such as `#12` is malformed unless it's quoted, so that a step isn't mistaken for a comment.
   A run such as `###` starts a comment as `#` does.
 - Files are UTF-8, with LF or CR LF. A line with a control character other than a tab, or with a

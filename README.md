@@ -20,7 +20,8 @@ step, so it prints an error on standard error, and then the report on standard o
     4 steps accepted, 1 rejected, 0 malformed
 
 It exits with 0 if every step was accepted, with 1 if any was rejected or malformed, and with 2 if
-the arguments or the table are wrong, or a file can't be read or the report written.
+the arguments or the table are wrong, or a file can't be read or the report written. If the report's
+reader quits early, as `head` does, it ends quietly with 141.
 
 ## The log
 Each line is one step:
@@ -54,21 +55,48 @@ In both files, a name with spaces goes in double quotes, capitals don't matter, 
 space after it starts a comment. NOTES.md has the finer points.
 
 ## What's proved
-For any table, layers and step, once they've been parsed and their names matched:
-- A step is accepted exactly when it meets the rule above. A missing substance or an unanswered pair
-  never counts as safe.
-- No layer is removed unless the step declared it. Each undeclared layer that would dissolve is
-  among the reasons for the rejection, at any depth.
-- An accepted step removes the layers that it dissolves, keeps the others in order, adds its own
-  resin on top, and changes no other joint.
+The proofs start from a line's words, and from the form in which names are compared. They end at the
+text that's printed and the exit code. They cover the runs that finish, for any table and any log.
 
-For any line of a log, if it gets an error, it's counted as rejected or malformed and changes no joint.
+**Reading**
+- A line of the log is passed over only if it's blank or starts with `#`. Any other line is reported
+  as malformed, or is read as the step that its words spell out. No word is dropped, and no
+  declaration is made up.
+- If a table is accepted, every line with words is its heading or one of its rows, and every answer
+  is the one written in that resin's row and that solvent's column.
+
+**Steps**
+- A well-formed step is accepted exactly when it meets the rule above, and otherwise gets an error.
+  A missing substance or an unanswered pair never counts as safe.
+- No line removes a layer, unless it's a step on that joint which declares the layer and dissolves it.
+- Each undeclared layer that would dissolve, at any depth, gets an error that names the layer's line.
+- An accepted step removes the layers that it dissolves, keeps the others in order, adds its own
+  resin on top under its own line's number, and changes no other joint.
+- A line that gets an error is counted as rejected or malformed, and changes no joint.
+- No two layers share a line number, and on each joint the numbers rise from the bottom to the top.
+
+**Output**
+- Each error is printed after the number of the line that caused it.
+- The report that's printed has every joint under its specimen, with all of its remaining layers,
+  newest first. The current consolidant is the layer with the highest line number.
+- Once the report has been printed, the exit code is 1 if any error was, and otherwise 0. A run
+  that stops at a bad table, or at a file that it can't read or write, exits with 2.
 
 ## What's only tested
-Parsing the two files, matching a step's names to the table and to a joint, numbering the layers, the
-wording of errors, the report (including its choice of the current consolidant) and the exit codes.
-Besides examples, the whole command is compared with a separate plain model on generated tables and
-logs.
+- **Whether two spellings are the same name.** The proofs would still hold if one joint were taken
+  for two, and a step then checked against the wrong layers.
+- Cutting a file into lines and handing each one on, and cutting a line into words: quotes, spacing
+  and comments, including the difference between `# 12` and `#12`.
+- That a sound line is never called malformed, and a sound table never refused.
+- The wording of the other errors, and the line number in a table's error.
+- Which spelling of a name is shown, the order of the joints, and that a joint which was only ever
+  washed is listed.
+- The arguments, and that the files they name are the ones that are read.
+
+Besides examples, the whole command is compared with a separate plain model. Its generated tables
+have up to four rows and columns in any order, and its logs have twelve kinds of malformed line. Both
+vary their quotes, capitals, accents, invisible characters, spacing, comments and line endings.
+Generated tables are also damaged, and have to be refused at the damaged line.
 
 A log of 300,000 steps takes under a second. A step takes time in proportion to the layers on its
 own joint, so piling 10,000 on a single joint takes about as long.
