@@ -69,6 +69,11 @@ fn run(options: Options) -> u8 {
     any read_log returned book { io.printed() == report.render(book).bytes }
   }
 
+  // A bad table, a log that's cut off by a read error, or a lost report is never passed over.
+  claim if solubility.parse failed _ or io.Reader.each_line failed _ or io.with_stdout failed _ {
+    fails
+  }
+
   book = read_log(options.log_file, read_table(options.table_file))
   io.with_stdout(add => add(report.render(book)))
   if book.has_errors() { 1 } else { 0 }
