@@ -48,3 +48,17 @@ test "a damaged step is accepted or reported" (position: u8, new_byte: u8?) {
   errors = book.errors(line)
   expect line.is_empty() or (book.accepted == 3) == errors.is_empty()
 }
+
+// Whether a wash that's written with the second names meets a layer put on with the first.
+fn is_same_joint(first: Str, second: Str) -> Bool {
+  var book = Logbook.new()
+  expect book.errors("{first} apply B-72").is_empty()
+  errors = book.errors("{second} wash with acetone")
+  errors.any(error => error.ends_with("the B-72 from line 1, which isn't declared"))
+}
+
+test "a character that only looks like the usual one doesn't hide a joint's layers" {
+  expect is_same_joint("H-204 jaw", each("H\u{2011}204 jaw", "H\u{2013}204 jaw"))
+  expect is_same_joint("H-204 Meckel's", "H-204 Meckel\u{2019}s")
+  expect is_same_joint("H-204 \"left jaw\"", "H-204 left\u{2800}jaw")
+}
