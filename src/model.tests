@@ -6,7 +6,7 @@ import ./pen { Blot, Pen, Spelling }
 
 // The names in each list are different, though barely so.
 const specimen_names: List<Text> = ["#h-204", "h204"]
-const joint_names: List<Text> = ["left côte", "left cote"]
+const joint_names: List<Text> = ["meckel's côte", "meckel's cote"]
 
 // How a step's declarations differ from what it dissolves. Random lines would seldom be right.
 type Slip = forgets_oldest | forgets_all | adds(u8)

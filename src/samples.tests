@@ -1,4 +1,5 @@
 // Values that the tests of several modules share.
+import unicode
 import ./solubility { Table }
 import ./steps { Step }
 
@@ -15,3 +16,16 @@ pub fn grid() -> Table {
 }
 
 pub fn step(line: Str) -> Step { steps.parse(line) else panic("the line has no step") }
+
+// Every character that has this Unicode property.
+pub fn chars_with(property: Str) -> List<Char> {
+  ranges = unicode.property_ranges(property) else panic("there's no such property")
+  var chars = List<Char>()
+  for range in ranges.chunks(2) {
+    for code in range[0]..=range[1] {
+      chars.push(Char.of(u32(code)) else panic("the property has no surrogates"))
+    }
+  }
+
+  chars
+}

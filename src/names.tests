@@ -1,0 +1,10 @@
+import ./samples
+
+test "every dash in Unicode is the same as a hyphen" {
+  for dash in samples.chars_with("Dash") { expect Name("B{dash}72").key == Name("B-72").key }
+}
+
+// Upper and lower teeth are told apart in this way, and NFKC would make them one joint.
+test "raised, lowered and plain digits stay apart" {
+  expect Set.of(["M1", "M¹", "M₁"].map(tooth => Name(tooth).key)).size == 3
+}
