@@ -29,8 +29,8 @@
 - A joint exists from its first accepted step. One without layers is reported with "no consolidant".
 - Specimens and joints are reported in the order, and the spelling, of their first accepted steps.
 - Names also ignore how much space is around their words, the invisible characters that Unicode calls
-  ignorable, and how an accent is encoded. Any other difference, such as a typing mistake or a space
-  that's left out, makes a different name.
+  ignorable, how an accent is encoded, and which kind of dash or apostrophe is used. Any other
+  difference, such as a typing mistake or a space that's left out, makes a different name.
 - A word such as `#12` is malformed unless it's quoted, so that a step isn't mistaken for a comment.
   A run such as `###` starts a comment as `#` does.
 - Files are UTF-8, with LF or CR LF. A line with a control character other than a tab, or with a

@@ -95,8 +95,8 @@ text that's printed and the exit code. They cover the runs that finish, for any 
 
 Besides examples, the whole command is compared with a separate plain model. Its generated tables
 have up to four rows and columns in any order, and its logs have twelve kinds of malformed line. Both
-vary their quotes, capitals, accents, invisible characters, spacing, comments and line endings.
-Generated tables are also damaged, and have to be refused at the damaged line.
+vary their quotes, capitals, accents, dashes, invisible characters, spacing, comments and line
+endings. Generated tables are also damaged, and have to be refused at the damaged line.
 
 A log of 300,000 steps takes under a second. A step takes time in proportion to the layers on its
 own joint, so piling 10,000 on a single joint takes about as long.

@@ -14,13 +14,23 @@ pub Name is Shown {
 pub fn Name.new(word: Str) -> Name {
   var visible = ""
   for char in word.chars {
-    if not unicode.is_default_ignorable(char) { visible.push_char(char) }
+    if not unicode.is_default_ignorable(char) { visible.push_char(plain_form(char)) }
   }
 
   key = unicode.name_key(single_spaced(visible))
   if key.is_empty() { fail Malformed { reason: "a name is blank" } }
 
   Name { key, spelling: single_spaced(word) }
+}
+
+// Editors put these in by themselves, and they come along with pasted text.
+fn plain_form(char: Char) -> Char {
+  match char {
+    '\u{2018}' | '\u{2019}' | '\u{2bc}' | '\u{2032}' => '\''  // Apostrophes, and the prime.
+    '\u{2053}' | '\u{207b}' | '\u{208b}' | '\u{2212}' => '-'  // Dashes that are classed otherwise.
+    '\u{2800}' => ' '                                         // The blank of braille.
+    else => if unicode.category(char) is :dash_punctuation { '-' } else { char }
+  }
 }
 
 fn single_spaced(text: Str) -> Text { unicode.words(text).join(" ") }
