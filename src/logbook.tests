@@ -62,3 +62,11 @@ test "a character that only looks like the usual one doesn't hide a joint's laye
   expect is_same_joint("H-204 Meckel's", "H-204 Meckel\u{2019}s")
   expect is_same_joint("H-204 \"left jaw\"", "H-204 left\u{2800}jaw")
 }
+
+test "a name in curly or single quotes isn't taken for a new joint" {
+  var book = Logbook.new()
+  expect book.errors("T-1 \"jaw\" apply B-72").is_empty()
+  joint = each("\u{201c}jaw\u{201d}", "'jaw'")
+  expect book.errors("T-1 {joint} wash with acetone")
+    == ["malformed: put a name in straight double quotes, as {joint} starts with another kind"]
+}
