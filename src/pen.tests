@@ -12,6 +12,7 @@ pub type Blot =
   | open_quote
   | inner_quote
   | joined_quote
+  | other_quotes
   | bare_hash
   | blank_name
   | extra_word
@@ -92,6 +93,8 @@ pub fn Pen.blotted(edit self, sound: [Text], blot: Blot) -> List<u8> {
     :open_quote => return (words.join(" ") + @pick([" \"", " \"# loose"])).into_bytes()
     :inner_quote => words[at] = "x{words[at]}\""
     :joined_quote => words[at] = "\"x\"{words[at]}"
+    :other_quotes => words[at] =
+      @pick(["\u{201c}x\u{201d}", "\u{2018}x\u{2019}", "\u{201e}x\u{201c}", "«x»", "'x'"])
     :bare_hash => words.insert([0, at, words.size][@below(3)], "#12")
     :blank_name => words[0] = @pick(["\"\"", "\" \"", "\u{200b}"])
     :extra_word => words.push(@pick(["0", "in", "weißgeist"]))

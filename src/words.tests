@@ -1,3 +1,5 @@
+import ./samples
+
 fn reason(line: [u8]) -> Text {
   _ = split(line) catch e { return e.reason }
   "no mistake"
@@ -24,6 +26,13 @@ test "quotes have to surround a whole word" {
   expect reason("\"left jaw") == "a quote isn't closed"
   expect reason("left\"jaw\"") == "there's a quote inside the word left\"jaw\""
   expect reason("\"left\"jaw") == "expected a space after \"left\""
+}
+
+test "no quotation mark in Unicode starts a word, unless it's inside straight double quotes" {
+  for mark in samples.chars_with("Quotation_Mark").filter(char => char != '"') {
+    expect split("T-1 {mark}jaw{mark}") fails Malformed { .. }
+    expect split("\"{mark}jaw\" jaw{mark}") == ["{mark}jaw", "jaw{mark}"]
+  }
 }
 
 test "a line has to be printable text, even in its comment" {
