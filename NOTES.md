@@ -33,6 +33,8 @@
   difference, such as a typing mistake or a space that's left out, makes a different name.
 - A word such as `#12` is malformed unless it's quoted, so that a step isn't mistaken for a comment.
   A run such as `###` starts a comment as `#` does.
+- A word that starts with a curly, single or other quotation mark is malformed, unless it's inside
+  straight double quotes.
 - Files are UTF-8, with LF or CR LF. A line with a control character other than a tab, or with a
   mark that changes the direction of text, is malformed, even if that's in a comment.
 - The first mistake in the table, such as a repeated name or a short row, stops the run with no report.

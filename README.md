@@ -51,8 +51,8 @@ one resin: `yes`, `no`, or `?` if nobody knows. A step that depends on a `?` is 
     "Paraloid B-72"  yes      yes      no
     shellac          ?        yes      no
 
-In both files, a name with spaces goes in double quotes, capitals don't matter, and a `#` with a
-space after it starts a comment. NOTES.md has the finer points.
+In both files, a name with spaces goes in straight double quotes, capitals don't matter, and a `#`
+with a space after it starts a comment. NOTES.md has the finer points.
 
 ## What's proved
 The proofs start from a line's words, and from the form in which names are compared. They end at the
@@ -94,7 +94,7 @@ text that's printed and the exit code. They cover the runs that finish, for any 
 - The arguments, and that the files they name are the ones that are read.
 
 Besides examples, the whole command is compared with a separate plain model. Its generated tables
-have up to four rows and columns in any order, and its logs have twelve kinds of malformed line. Both
+have up to four rows and columns in any order, and its logs have thirteen kinds of malformed line. Both
 vary their quotes, capitals, accents, dashes, invisible characters, spacing, comments and line
 endings. Generated tables are also damaged, and have to be refused at the damaged line.
 

@@ -60,7 +60,22 @@ fn cut_bare(text: Str) -> (Str, Str) {
     fail Malformed { reason: "there's a quote inside the word {word}" }
   }
 
+  // Taken as a part of the name, these quotes would make a new joint that has no layers.
+  if word.chars.first() is some(first) and is_quotation_mark(first) {
+    fail Malformed {
+      reason: "put a name in straight double quotes, as {word} starts with another kind",
+    }
+  }
+
   (word, after)
+}
+
+// The first and last code point of each range.
+const quotation_marks: List<Int> =
+  unicode.property_ranges("Quotation_Mark") else panic("Unicode has this property")
+
+fn is_quotation_mark(char: Char) -> Bool {
+  quotation_marks.chunks(2).any(range => range[0] <= Int(char) <= range[1])
 }
 
 // The text begins just after the opening quote.
