@@ -63,6 +63,11 @@ test "a character that only looks like the usual one doesn't hide a joint's laye
   expect is_same_joint("H-204 \"left jaw\"", "H-204 left\u{2800}jaw")
 }
 
+test "Turkish capitals don't hide a joint's layers" {
+  expect is_same_joint("T-1 kafatası", "T-1 KAFATASI")
+  expect is_same_joint("T-1 diş", "T-1 DİŞ")
+}
+
 test "a name in curly or single quotes isn't taken for a new joint" {
   var book = Logbook.new()
   expect book.errors("T-1 \"jaw\" apply B-72").is_empty()
