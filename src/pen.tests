@@ -46,6 +46,8 @@ fn Pen.letter(edit self, char: Char) -> Text {
   match char {
     'é' => @pick(["é", "É", "e\u{301}", "E\u{301}"])
     'ô' => @pick(["ô", "Ô", "o\u{302}", "O\u{302}"])
+    'i' => @pick(["i", "I", "İ", "I\u{307}"])
+    'ı' => @pick(["ı", "I"])
     'ß' => @pick(["ß", "SS"])
     '-' => @pick(["-", "-", "\u{2010}", "\u{2011}", "\u{2013}", "\u{2014}", "\u{2212}"])
     '\'' => @pick(["'", "\u{2018}", "\u{2019}", "\u{2bc}", "\u{2032}"])
