@@ -31,6 +31,7 @@
 - Names also ignore how much space is around their words, the invisible characters that Unicode calls
   ignorable, how an accent is encoded, and which kind of dash or apostrophe is used. Any other
   difference, such as a typing mistake or a space that's left out, makes a different name.
+- `i`, `I` and the Turkish `ı` and `İ` are all one letter, since `I` is the capital of two of them.
 - A word such as `#12` is malformed unless it's quoted, so that a step isn't mistaken for a comment.
   A run such as `###` starts a comment as `#` does.
 - A word that starts with a curly, single or other quotation mark is malformed, unless it's inside

@@ -14,13 +14,22 @@ pub Name is Shown {
 pub fn Name.new(word: Str) -> Name {
   var visible = ""
   for char in word.chars {
-    if not unicode.is_default_ignorable(char) { visible.push_char(plain_form(char)) }
+    if not unicode.is_default_ignorable(char) { visible.push_char(char) }
   }
 
-  key = unicode.name_key(single_spaced(visible))
+  var plain = ""
+  for char in without_capitals(visible).chars { plain.push_char(plain_form(char)) }
+
+  key = single_spaced(plain)
   if key.is_empty() { fail Malformed { reason: "a name is blank" } }
 
   Name { key, spelling: single_spaced(word) }
+}
+
+// Turkish pairs ı with I and i with İ, where other languages pair i with I. A log doesn't give its
+// language, so all four are one letter. name_key keeps ı, and turns İ into an i and a dot.
+fn without_capitals(text: Str) -> Text {
+  unicode.nfd(unicode.name_key(text)).replace("ı", "i").replace("i\u{307}", "i")
 }
 
 // Editors put these in by themselves, and they come along with pasted text.
