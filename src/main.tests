@@ -21,6 +21,14 @@ test "a sound log exits with 0, from a file or from standard input" with scenari
   })
 }
 
+test "a byte-order mark in the middle of a log doesn't turn a comment into a step" with scenarios {
+  second_file = each("\u{feff}# Tomorrow, apply B-72\n", "\u{feff}# Second day\n")
+  with_tool(() => {
+    expect run_command("table", input: "T-1 jaw apply epoxy\n{second_file}")
+      == CommandResult { stdout: "{epoxy_report}1 step accepted, 0 rejected, 0 malformed\n" }
+  })
+}
+
 test "an undeclared layer's error names both lines, and the log is read to its end" with scenarios {
   with_tool(() => {
     write_file("log", "T-1 jaw apply B-72\nT-1 jaw wash with acetone\nT-1 jaw apply epoxy\n")
