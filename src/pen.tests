@@ -30,7 +30,7 @@ pub fn Pen.name(edit self, name: Str) -> Spelling {
   var typed = "", shown = ""
   for char in name.chars {
     letter = @letter(char)
-    invisible = if @below(12) == 0 { @pick(["\u{200b}", "\u{ad}", "\u{feff}"]) } else { "" }
+    invisible = @invisible()
     typed.add((if char == ' ' { @space() } else { letter }) + invisible)
     shown.add(letter + invisible)
   }
@@ -59,6 +59,11 @@ pub fn Pen.keyword(edit self, word: Str) -> Text { @pick([word, word.upper_ascii
 
 fn Pen.space(edit self) -> Text { @pick([" ", " ", "   ", "\t", "\u{a0}", " \u{3000}"]) }
 
+// This is usually empty.
+fn Pen.invisible(edit self) -> Text {
+  if @below(12) == 0 { @pick(["\u{200b}", "\u{ad}", "\u{feff}"]) } else { "" }
+}
+
 fn Pen.margin(edit self) -> Text { @pick(["", "", " ", "\t "]) }
 
 // Writes the numbers in either order, and repeats some.
@@ -76,14 +81,16 @@ pub fn Pen.numbers(edit self, numbers: [Int]) -> Text {
 
 // Most comments would change the line's meaning if they were read as a part of it.
 pub fn Pen.line(edit self, words: [Text]) -> Text {
-  var line = @margin()
+  var line = @invisible() + @margin()
   for index, word in words {
-    line.add(if index == 0 { word } else { @space() + word })
+    if index > 0 { line.add(@space()) }
+    line.add(@invisible() + word)
   }
 
   if @below(2) == 0 { return line + @margin() }
 
   if not words.is_empty() { line.add(@space()) }
+  line.add(@invisible())
   line + @pick(["#", "# dissolving 1, 2, 3", "### in \"white spirit\"", "#\tno", "# a 5\" crack"])
 }
 

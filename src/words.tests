@@ -35,6 +35,16 @@ test "no quotation mark in Unicode starts a word, unless it's inside straight do
   }
 }
 
+test "no invisible character in Unicode changes the word or the comment that it comes before" {
+  for hidden in samples.chars_with("Default_Ignorable_Code_Point") {
+    if hidden.is_unsafe_to_print() { continue }  // These are refused wherever they are.
+
+    expect split("{hidden}\"T 1\" {hidden} {hidden}jaw {hidden}# loose") == ["T 1", "jaw"]
+    expect split("{hidden}#12") fails Malformed { .. }
+    expect split("{hidden}'jaw'") fails Malformed { .. }
+  }
+}
+
 test "a line has to be printable text, even in its comment" {
   expect reason([0xff]) == "the line isn't UTF-8"
   expect reason("T-1\u{1b}[2J") == "the line has the control character U+001B"
