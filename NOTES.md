@@ -36,6 +36,8 @@
   A run such as `###` starts a comment as `#` does.
 - A word that starts with a curly, single or other quotation mark is malformed, unless it's inside
   straight double quotes.
+- Invisible characters before a word or a comment are skipped, such as the byte-order mark that's
+  left when two files are joined.
 - Files are UTF-8, with LF or CR LF. A line with a control character other than a tab, or with a
   mark that changes the direction of text, is malformed, even if that's in a comment.
 - The first mistake in the table, such as a repeated name or a short row, stops the run with no report.

@@ -9,12 +9,12 @@ pub fn split(line: [u8]) -> List<Text> {
   // Only a blank line or a comment has no words.
   claim if succeeds and result.is_empty() {
     line.utf8() is some(text)
-      and (unicode.trim(text).is_empty() or unicode.trim(text).starts_with("#"))
+      and (skip_blanks(text).is_empty() or skip_blanks(text).starts_with("#"))
   }
 
-  var words = List<Text>(), rest = unicode.trim(printable_text(line))
+  var words = List<Text>(), rest = skip_blanks(printable_text(line))
   while not rest.is_empty() and not starts_comment(rest) {
-    invariant if words.is_empty() { line.utf8() is some(text) and rest == unicode.trim(text) }
+    invariant if words.is_empty() { line.utf8() is some(text) and rest == skip_blanks(text) }
 
     (word, after) = if rest.strip_prefix("\"") is some(inside) {
       cut_quoted(inside)
@@ -23,7 +23,7 @@ pub fn split(line: [u8]) -> List<Text> {
     }
 
     words.push(word)
-    rest = unicode.trim(after)
+    rest = skip_blanks(after)
   }
 
   words
@@ -42,6 +42,21 @@ fn printable_text(line: [u8]) -> Str {
   }
 
   text
+}
+
+// Invisible characters are skipped too, or one could hide the # or the quote that starts a word.
+fn skip_blanks(text: Str) -> Str {
+  // Nothing that a reader could see is skipped.
+  claim text.bytes.ends_with(result)
+  claim every at in 0..text.size - result.size {
+    if text.bytes.decode_char(at) is some((char, _)) {
+      char.is_space() or unicode.is_default_ignorable(char)
+    }
+  }
+
+  (_, rest) =
+    unicode.split_prefix_where(text, char => char.is_space() or unicode.is_default_ignorable(char))
+  rest
 }
 
 // A comment's # has to stand apart, so that a step on specimen #12 isn't skipped as a comment.
