@@ -80,6 +80,8 @@ fn run(options: Options) -> u8 {
 }
 
 fn main() -> u8 {
+  // Only --help or a mistake in the arguments ends the command without a check of the log.
+  claim run called or cli.read failed _
   claim every run returned code { result == code }
   claim if run failed _ { result == 2 }
 
