@@ -1,12 +1,20 @@
 # Notes
 
 ## Open questions
+- **Should a joint have to be introduced before it's used?** Today any new name is a new, bare joint.
+  So after B-72 on `jaw`, `jwa wash with acetone` is accepted with exit code 0, and only an extra
+  joint in the report shows the slip. So is a name that's missing an accent, as Greek capitals
+  usually are, or that has full-width letters or a Cyrillic `Н` for `H`. A line that introduces each
+  joint would catch them all, but every log would need those lines.
+- **Should a log have to end with a line break?** It needn't, since some editors leave that out. So
+  a log that's cut off after `apply B-72`, before `in acetone`, is read as having no solvent there.
 - **Is a step wrong if it declares a layer that it doesn't dissolve?** The spec doesn't say. It's
   rejected, because the preparator would otherwise believe that a layer is gone when it's still there.
 - **What if the table has a solvent and a resin, but no answer for the pair?** A step that brings
   them together is rejected, even if it declares the layer, since nobody knows what would be left.
 - **Do capitals tell two joints apart?** They don't, so that a slip of the shift key can't hide a
   joint's layers from a step. So the teeth `M1` and `m1` need names such as `upper-M1` and `lower-m1`.
+  Otherwise they're reported as one joint, with one current consolidant and no warning.
 
 ## Rules that must always hold
 1. No layer is ever dissolved unless the step declared that very layer, however deeply it's buried.

@@ -54,14 +54,17 @@ one resin: `yes`, `no`, or `?` if nobody knows. A step that depends on a `?` is 
 In both files, a name with spaces goes in straight double quotes, capitals don't matter, and a `#`
 with a space after it starts a comment. NOTES.md has the finer points.
 
+A misspelled specimen or joint is taken for a new one with no layers, so its step isn't checked
+against the real ones. Look in the report for a joint that you don't expect.
+
 ## What's proved
 The proofs start from a line's words, and from the form in which names are compared. They end at the
 text that's printed and the exit code. They cover the runs that finish, for any table and any log.
 
 **Reading**
-- A line of the log is passed over only if it's blank or starts with `#`. Any other line is reported
-  as malformed, or is read as the step that its words spell out. No word is dropped, and no
-  declaration is made up.
+- A line of the log is passed over only if it has nothing visible, or nothing before a `#`. Any
+  other line is reported as malformed, or is read as the step that its words spell out. No word is
+  dropped, and no declaration is made up.
 - If a table is accepted, every line with words is its heading or one of its rows, and every answer
   is the one written in that resin's row and that solvent's column.
 
@@ -76,11 +79,13 @@ text that's printed and the exit code. They cover the runs that finish, for any 
 - No two layers share a line number, and on each joint the numbers rise from the bottom to the top.
 
 **Output**
-- Each error is printed after the number of the line that caused it.
+- Each error is printed after the number of the line that caused it. If standard error can't be
+  written, the errors are lost, and only the report's counts and the exit code show them.
 - The report that's printed has every joint under its specimen, with all of its remaining layers,
   newest first. The current consolidant is the layer with the highest line number.
 - Once the report has been printed, the exit code is 1 if any error was, and otherwise 0. A run
-  that stops at a bad table, or at a file that it can't read or write, exits with 2.
+  that stops at a bad table, a file that it can't read or a report that it can't write exits with 2,
+  apart from the 141 above.
 
 ## What's only tested
 - **Whether two spellings are the same name.** The proofs would still hold if one joint were taken
@@ -96,7 +101,8 @@ text that's printed and the exit code. They cover the runs that finish, for any 
 Besides examples, the whole command is compared with a separate plain model. Its generated tables
 have up to four rows and columns in any order, and its logs have thirteen kinds of malformed line. Both
 vary their quotes, capitals, accents, dashes, invisible characters, spacing, comments and line
-endings. Generated tables are also damaged, and have to be refused at the damaged line.
+endings. Generated tables are also damaged, and have to be refused at the damaged line. Other
+tests go through all of Unicode's cased letters, dashes, quotation marks and invisible characters.
 
 A log of 300,000 steps takes under a second. A step takes time in proportion to the layers on its
 own joint, so piling 10,000 on a single joint takes about as long.
