@@ -7,8 +7,9 @@ import ./steps { Step }
 // The keys of the specimen's name and of the joint's.
 pub type JointId = (Text, Text)
 
-// The layers run from the oldest to the newest.
-pub data Joint { specimen: Name, name: Name, layers: List<Layer> }
+// The names and the line are those of the joint's first accepted step. The layers run from the
+// oldest to the newest.
+pub data Joint { specimen: Name, name: Name, first_line: Int, layers: List<Layer> }
 
 // The joints are in the order of their first accepted steps.
 pub type Joints { pub readonly by_id: Map<JointId, Joint> }
@@ -60,7 +61,7 @@ pub fn Joints.record(edit self, line: Int, step: Step, grid: Table) -> List<Obje
   spec before = (old self).layers(id_of(step))
 
   claim @is_from_first_lines(line)
-  claim result.is_empty() == rules.is_valid(step, before, grid)
+  claim result.is_empty() == (old self).accepts(step, grid)
   claim if not result.is_empty() { identical(self, old self) }
   claim if result.is_empty() { @is_after_step(old self, line, step) }
 
@@ -86,17 +87,29 @@ pub fn Joints.record(edit self, line: Int, step: Step, grid: Table) -> List<Obje
   }
 
   id = id_of(step)
-  objections = rules.objections(step, @layers(id), grid)
+  var objections = rules.objections(step, @layers(id), grid)
+  if @objection_to_joint(step) is some(objection) { objections.insert(0, objection) }
   if not objections.is_empty() { return objections }
 
-  edit joint =
-    @by_id.get_or_insert(id, Joint { specimen: step.specimen, name: step.joint, layers: [] })
+  bare = Joint { specimen: step.specimen, name: step.joint, first_line: line, layers: [] }
+  edit joint = @by_id.get_or_insert(id, bare)
 
   // In a valid step, the layers that are declared are exactly those that dissolve.
   joint.layers.retain(layer => not step.declared.has(layer.line))
   if step.action is :apply(resin, carrier) { joint.layers.push(Layer { line, resin, carrier }) }
 
   []
+}
+
+fn Joints.objection_to_joint(self, step: Step) -> Objection? {
+  joint = try @by_id.get(id_of(step))
+  if step.action is :register { :already_exists(joint.name, joint.first_line) } else { none }
+}
+
+// The rule in full: a step meets the rule for layers, and registers only a joint that's new.
+pub spec fn Joints.accepts(self, step: Step, grid: Table) -> Bool {
+  id = id_of(step)
+  rules.is_valid(step, @layers(id), grid) and if step.action is :register { not @by_id.has(id) }
 }
 
 // An accepted step leaves the layers that it didn't declare, in order, with its own on top. It
@@ -111,6 +124,6 @@ pub spec fn Joints.is_after_step(self, earlier: Joints, line: Int, step: Step) -
 spec fn added(line: Int, step: Step) -> [Layer] {
   match step.action {
     :apply(resin, carrier) => [Layer { line, resin, carrier }]
-    :wash(_) => []
+    :register | :wash(_) => []
   }
 }

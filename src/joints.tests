@@ -48,6 +48,7 @@ test "a rejected step removes nothing, adds nothing and starts no joint" {
     "T-1 jaw apply epoxy in ethanol dissolving 2",
     "T-1 jaw wash with ethanol dissolving 1, 2, 3",
     "T-1 skull apply PVAc",
+    "T-1 jaw register",
   )
   var joints = copy before
   expect not joints.record(4, samples.step(line), samples.grid()).is_empty()

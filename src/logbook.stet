@@ -41,7 +41,7 @@ pub fn Logbook.read_line(edit self, line: [u8], grid: Table) -> List<Text> {
 
   // A valid step is applied under this line's own number, and any other step is reported.
   claim if steps.parse(line) returns some(step) {
-    if rules.is_valid(step, (old @joints).layers(joints.id_of(step)), grid) {
+    if (old @joints).accepts(step, grid) {
       @accepted == old @accepted + 1 and @joints.is_after_step(old @joints, @lines_read, step)
     } else {
       not result.is_empty()
@@ -93,6 +93,7 @@ spec fn undeclared_error(step: Step, solvent: Name, layer: Layer) -> [u8] {
 
 fn explain(objection: Objection) -> Text {
   match objection {
+    :already_exists(name, line) => "this joint already exists, as {name} from line {line}"
     :unknown_resin(resin) => "the table has no resin called {resin}"
     :unknown_solvent(solvent) => "the table has no solvent called {solvent}"
     :undeclared(solvent, layer) => "{solvent} would dissolve {mention(layer)}, which isn't declared"

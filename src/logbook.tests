@@ -75,3 +75,20 @@ test "a name in curly or single quotes isn't taken for a new joint" {
   expect book.errors("T-1 {joint} wash with acetone")
     == ["malformed: put a name in straight double quotes, as {joint} starts with another kind"]
 }
+
+test "registering a joint that exists names its first accepted step" {
+  var book = Logbook.new()
+  expect not book.errors("T-1 m1 apply PVAc").is_empty()
+  expect book.errors("T-1 M1 {each("register", "apply B-72", "wash with water")}").is_empty()
+  expect book.errors("T-1 m1 apply epoxy").is_empty()
+  expect book.errors("t-1 m1 register")
+    == ["rejected: t-1, m1: this joint already exists, as M1 from line 2"]
+  expect book.errors("T-2 m1 register").is_empty()
+}
+
+test "a register step's line can't be declared" {
+  var book = Logbook.new()
+  expect book.errors("T-1 jaw register").is_empty()
+  expect book.errors("T-1 jaw wash with acetone dissolving 1")
+    == ["rejected: T-1, jaw: line 1 is declared, but the joint has no layer from that line"]
+}

@@ -10,6 +10,7 @@ import ./solubility { BadTable, Table }
 // Checks a fossil preparation log, and reports the layers of resin on each joint.
 //
 // A line of the log is one of these, where LINE is the line that applied a layer:
+//   SPECIMEN JOINT register
 //   SPECIMEN JOINT apply RESIN [in SOLVENT] [dissolving LINE, ...]
 //   SPECIMEN JOINT wash with SOLVENT [dissolving LINE, ...]
 //

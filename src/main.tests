@@ -80,7 +80,9 @@ test "a bad table or a missing file exits with 2, and gives no report" with scen
 
 test "the help gives the grammar" with scenarios {
   with_tool(() => {
-    expect run_command("--help").stdout.contains("SPECIMEN JOINT wash with SOLVENT")
+    help = run_command("--help").stdout
+    expect help.contains("SPECIMEN JOINT wash with SOLVENT")
+    expect help.contains("SPECIMEN JOINT register")
   })
 }
 

@@ -37,6 +37,11 @@ test "removing the newest layer makes the one below it current" {
   expect report.starts_with("Specimen T-1\n  jaw: current consolidant epoxy\n    line 1: epoxy\n\n")
 }
 
+test "a registered joint is reported without layers, and counts as a step" {
+  expect report_of(["T-1 jaw register"])
+    == "Specimen T-1\n  jaw: no consolidant\n\n1 step accepted, 0 rejected, 0 malformed\n"
+}
+
 test "steps that were left out show only in the counts" {
   expect report_of([]) == "0 steps accepted, 0 rejected, 0 malformed\n"
   expect report_of(["T-1 jaw apply PVAc", "T-1", "T-2"])

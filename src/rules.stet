@@ -7,6 +7,7 @@ import ./steps { Step }
 pub data Layer { line: Int, resin: Name, carrier: Name? }
 
 pub type Objection =
+  | already_exists(Name, first_line: Int)  // The step registers a joint that isn't new.
   | unknown_resin(Name)
   | unknown_solvent(Name)
   | undeclared(solvent: Name, Layer)
@@ -14,7 +15,7 @@ pub type Objection =
   | not_dissolved(Layer)      // The step declares a layer that it would leave in place.
   | no_such_layer(line: Int)  // The step declares a layer that isn't on the joint.
 
-// The rule in full: the table has every substance that the step names, the step declares only
+// The rule for layers: the table has every substance that the step names, the step declares only
 // layers that are there, and its solvent is known to dissolve those and to spare all the others.
 pub spec fn is_valid(step: Step, layers: [Layer], grid: Table) -> Bool {
   is_in_table(step, grid)
@@ -24,6 +25,7 @@ pub spec fn is_valid(step: Step, layers: [Layer], grid: Table) -> Bool {
 
 pub spec fn is_in_table(step: Step, grid: Table) -> Bool {
   match step.action {
+    :register => true
     :apply(resin, none) => grid.has_resin(resin)
     :apply(resin, some(carrier)) => grid.has_resin(resin) and grid.has_solvent(carrier)
     :wash(solvent) => grid.has_solvent(solvent)
@@ -33,13 +35,13 @@ pub spec fn is_in_table(step: Step, grid: Table) -> Bool {
 spec fn is_as_declared(step: Step, layer: Layer, grid: Table) -> Bool {
   is_declared = step.declared.has(layer.line)
   match step.action {
-    :apply(_, none) => not is_declared
+    :register | :apply(_, none) => not is_declared
     :apply(_, some(solvent)) | :wash(solvent) => grid.effect(solvent, layer.resin)
       == if is_declared { :dissolves } else { :spares }
   }
 }
 
-// Returns every reason to reject the step.
+// Returns every way in which the step breaks the rule for layers.
 pub fn objections(step: Step, layers: [Layer], grid: Table) -> List<Objection> {
   claim result.is_empty() == is_valid(step, layers, grid)
 

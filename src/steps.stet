@@ -1,5 +1,6 @@
 // The grammar of the log, which has one step on a line:
 //
+//     SPECIMEN JOINT register
 //     SPECIMEN JOINT apply RESIN [in SOLVENT] [dissolving LINE, ...]
 //     SPECIMEN JOINT wash with SOLVENT [dissolving LINE, ...]
 import ./names { Name }
@@ -14,10 +15,11 @@ pub data Step {
   declared: Set<Int>,
 }
 
-pub type Action = apply(resin: Name, carrier: Name?) | wash(solvent: Name)
+pub type Action = register | apply(resin: Name, carrier: Name?) | wash(solvent: Name)
 
 pub fn Step.solvent(self) -> Name? {
   match @action {
+    :register => none
     :apply(_, carrier) => carrier
     :wash(solvent) => solvent
   }
@@ -38,6 +40,10 @@ pub fn parse(line: [u8]) -> Step? {
   specimen = cursor.name("a specimen")
   joint = cursor.name("a joint")
   action = cursor.action()
+  if action is :register and not cursor.rest.is_empty() {
+    fail cursor.expected("the end of the step")
+  }
+
   Step { specimen, joint, action, declared: cursor.declarations() }
 }
 
@@ -45,12 +51,14 @@ pub fn parse(line: [u8]) -> Step? {
 type Cursor { rest: [Text] }
 
 fn Cursor.action(edit self) -> Action {
+  if @skip("register") { return :register }
+
   if @skip("apply") {
     resin = @name("a resin")
     return :apply(resin, if @skip("in") { @name("a solvent") } else { none })
   }
 
-  if not @skip("wash") { fail @expected("'apply' or 'wash'") }
+  if not @skip("wash") { fail @expected("'register', 'apply' or 'wash'") }
   if not @skip("with") { fail @expected("'with'") }
 
   :wash(@name("a solvent"))
@@ -121,6 +129,8 @@ spec fn is_written_as(step: Step, written: [Text]) -> Bool {
   is_name_at(written, 0, step.specimen)
     and is_name_at(written, 1, step.joint)
     and match step.action {
+      :register =>
+        is_keyword_at(written, 2, "register") and written.size == 3 and step.declared.is_empty()
       :apply(resin, none) => is_keyword_at(written, 2, "apply")
         and is_name_at(written, 3, resin)
         and declares(written[4..], step.declared)

@@ -17,7 +17,18 @@ test "a joint is washed with a solvent" {
   expect parse("T-1 jaw wash with 1,2-dichloroethane") == on_jaw(:wash(Name("1,2-dichloroethane")))
 }
 
-test "either kind of step can declare layers" {
+test "a joint is registered" {
+  expect parse("T-1 jaw {each("register", "REGISTER  # two pieces", "\"Register\"")}")
+    == on_jaw(:register)
+}
+
+test "only a comment may follow register" {
+  word = each("dissolving", "in", "apply", "register", ",", "1")
+  expect reason("T-1 jaw register {word}{each("", " 1")}")
+    == "expected the end of the step, but found '{word}'"
+}
+
+test "an apply or a wash can declare layers" {
   lines = each("3, 12", "3,12", "12 3", "3 , 12, 3")
   expect parse("T-1 jaw wash with water dissolving {lines}")
     == on_jaw(:wash(Name("water")), [3, 12])
@@ -29,7 +40,7 @@ test "blank lines and comments aren't steps" { expect parse(each("", "  ", "# Mo
 
 test "a step that stops short says what's missing" {
   expect reason("T-1") == "expected a joint, but the line ends"
-  expect reason("T-1 jaw") == "expected 'apply' or 'wash', but the line ends"
+  expect reason("T-1 jaw") == "expected 'register', 'apply' or 'wash', but the line ends"
   expect reason("T-1 jaw apply") == "expected a resin, but the line ends"
   expect reason("T-1 jaw apply B-72 in") == "expected a solvent, but the line ends"
   expect reason("T-1 jaw wash with") == "expected a solvent, but the line ends"
@@ -38,7 +49,8 @@ test "a step that stops short says what's missing" {
 }
 
 test "no word is ignored, since it could be a solvent" {
-  expect reason("T-1 left jaw apply epoxy") == "expected 'apply' or 'wash', but found 'jaw'"
+  expect reason("T-1 left jaw apply epoxy")
+    == "expected 'register', 'apply' or 'wash', but found 'jaw'"
   expect reason("T-1 jaw wash water") == "expected 'with', but found 'water'"
   expect reason("T-1 jaw apply B-72 acetone") == "expected the end of the step, but found 'acetone'"
   expect reason("T-1 jaw wash with water and acetone")
