@@ -11,8 +11,12 @@ pub type JointId = (Text, Text)
 // oldest to the newest.
 pub data Joint { specimen: Name, name: Name, first_line: Int, layers: List<Layer> }
 
-// The joints are in the order of their first accepted steps.
-pub type Joints { pub readonly by_id: Map<JointId, Joint> }
+pub type Joints {
+  // The joints are in the order of their first accepted steps.
+  pub readonly by_id: Map<JointId, Joint>,
+  // Once a `register` has been accepted, no other kind of step may make a joint.
+  pub readonly has_registered: Bool = false,
+}
   // Each joint is filed under its own names, so the report can't show it under another's.
   claim every id, joint in @by_id { id == (joint.specimen.key, joint.name.key) }
 
@@ -97,19 +101,26 @@ pub fn Joints.record(edit self, line: Int, step: Step, grid: Table) -> List<Obje
   // In a valid step, the layers that are declared are exactly those that dissolve.
   joint.layers.retain(layer => not step.declared.has(layer.line))
   if step.action is :apply(resin, carrier) { joint.layers.push(Layer { line, resin, carrier }) }
+  if step.action is :register { @has_registered = true }
 
   []
 }
 
 fn Joints.objection_to_joint(self, step: Step) -> Objection? {
-  joint = try @by_id.get(id_of(step))
-  if step.action is :register { :already_exists(joint.name, joint.first_line) } else { none }
+  if step.action is :register {
+    joint = try @by_id.get(id_of(step))
+    return :already_exists(joint.name, joint.first_line)
+  }
+
+  if @has_registered and not @by_id.has(id_of(step)) { :unregistered } else { none }
 }
 
-// The rule in full: a step meets the rule for layers, and registers only a joint that's new.
+// The rule in full: a step meets the rule for layers, and registers only a joint that's new. After
+// the first `register`, any other step needs a joint that exists.
 pub spec fn Joints.accepts(self, step: Step, grid: Table) -> Bool {
-  id = id_of(step)
-  rules.is_valid(step, @layers(id), grid) and if step.action is :register { not @by_id.has(id) }
+  exists = @by_id.has(id_of(step))
+  rules.is_valid(step, @layers(id_of(step)), grid)
+    and if step.action is :register { not exists } else { exists or not @has_registered }
 }
 
 // An accepted step leaves the layers that it didn't declare, in order, with its own on top. It

@@ -94,6 +94,7 @@ spec fn undeclared_error(step: Step, solvent: Name, layer: Layer) -> [u8] {
 fn explain(objection: Objection) -> Text {
   match objection {
     :already_exists(name, line) => "this joint already exists, as {name} from line {line}"
+    :unregistered => "this joint isn't registered"
     :unknown_resin(resin) => "the table has no resin called {resin}"
     :unknown_solvent(solvent) => "the table has no solvent called {solvent}"
     :undeclared(solvent, layer) => "{solvent} would dissolve {mention(layer)}, which isn't declared"

@@ -92,3 +92,46 @@ test "a register step's line can't be declared" {
   expect book.errors("T-1 jaw wash with acetone dissolving 1")
     == ["rejected: T-1, jaw: line 1 is declared, but the joint has no layer from that line"]
 }
+
+test "after a register, a step on a joint that doesn't exist is rejected, and makes none" {
+  (specimen, joint) = each(("T-1", "jwa"), ("T-2", "jaw"), ("\u{422}-1", "jaw"))
+  action = each("wash with acetone", "apply epoxy", "apply epoxy in acetone")
+  var book = Logbook.new()
+  for line in ["T-1 jaw register", "T-1 jaw apply B-72"] { expect book.errors(line).is_empty() }
+  for _ in 0..2 {
+    expect book.errors("{specimen} {joint} {action}")
+      == ["rejected: {specimen}, {joint}: this joint isn't registered"]
+  }
+
+  expect book.errors("{specimen} {joint} register").is_empty()
+  expect book.errors("{specimen} {joint} {action}").is_empty()
+}
+
+test "an unregistered joint's error comes first, and then those of a bare joint" {
+  var book = Logbook.new()
+  for line in ["T-1 jaw register", "T-1 jaw apply B-72"] { expect book.errors(line).is_empty() }
+  expect book.errors("T-1 jwa apply PVAc in toluene dissolving 2") == [
+    "rejected: T-1, jwa: this joint isn't registered",
+    "rejected: T-1, jwa: the table has no resin called PVAc",
+    "rejected: T-1, jwa: the table has no solvent called toluene",
+    "rejected: T-1, jwa: line 2 is declared, but the joint has no layer from that line",
+  ]
+  expect book.rejected == 1
+}
+
+test "a joint from before the first register keeps its layers, and stays usable" {
+  var book = Logbook.new()
+  for line in ["T-1 jaw apply B-72", "T-2 rib register"] { expect book.errors(line).is_empty() }
+  expect book.errors("T-1 jaw wash with acetone")
+    == ["rejected: T-1, jaw: acetone would dissolve the B-72 from line 1, which isn't declared"]
+  expect book.errors("T-1 jaw wash with acetone dissolving 1").is_empty()
+  expect book.errors("T-1 jaw apply epoxy").is_empty()
+}
+
+test "a rejected or malformed register neither starts the checking nor ends it" {
+  first = each("apply B-72", "register")
+  var book = Logbook.new()
+  expect book.errors("T-1 jaw {first}").is_empty()
+  expect book.errors(each("T-1 jaw register", "T-1 rib register dissolving 1")).size == 1
+  expect book.errors("T-1 rib apply epoxy").is_empty() == (first != "register")
+}

@@ -8,6 +8,7 @@ pub data Layer { line: Int, resin: Name, carrier: Name? }
 
 pub type Objection =
   | already_exists(Name, first_line: Int)  // The step registers a joint that isn't new.
+  | unregistered                           // The step would make a joint without registering it.
   | unknown_resin(Name)
   | unknown_solvent(Name)
   | undeclared(solvent: Name, Layer)
