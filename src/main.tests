@@ -1,7 +1,7 @@
 // These tests run the real main on a simulated machine.
 import server/scenarios { CommandResult, run_command, write_file }
 import ./charts { Answers, Chart, Damage }
-import ./model { Entry, Model }
+import ./model { Entry, Model, Registrations }
 import ./pen { Pen }
 import ./samples
 
@@ -86,8 +86,7 @@ test "the help gives the grammar" with scenarios {
   })
 }
 
-test "matches a plain model" (answers: Answers, entries: List<Entry>, seed: u64) with scenarios {
-  var expected = Model(answers, entries, seed)
+fn expect_match(take expected: Model) {
   with_tool(() => {
     write_file("table", expected.table_file())
     actual = run_command("table", input: expected.log_file())
@@ -99,7 +98,22 @@ test "matches a plain model" (answers: Answers, entries: List<Entry>, seed: u64)
       == expected.bad_lines
     expect errors.filter(error => error.ends_with("isn't declared")).join("\n")
       == expected.undeclared_errors.join("\n")
+    expect errors.filter(error => error.contains(": this joint ")).join("\n")
+      == expected.joint_errors.join("\n")
   })
+}
+
+test "matches a plain model" (answers: Answers, entries: List<Entry>, seed: u64) with scenarios {
+  expect_match(Model(answers, entries, [], seed))
+}
+
+test "matches the model when joints are registered" (
+  answers: Answers,
+  entries: List<Entry>,
+  registrations: Registrations,
+  seed: u64,
+) with scenarios {
+  expect_match(Model(answers, entries, registrations, seed))
 }
 
 test "a damaged table stops the run at its bad line" (answers: Answers, damage: Damage, seed: u64)

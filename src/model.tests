@@ -24,6 +24,13 @@ type Mistake = blot(Blot) | cut_short | no_verb | no_keyword | bad_declaration
 
 pub type Entry = step(Place, Work, Slip?) | spoiled(Place, Work, Mistake) | comment
 
+// A line that registers a joint. It goes in after so many entries, counting round them as needed.
+data Registration { after: u8, place: Place, flaw: Flaw? }
+type Flaw = blot(Blot) | declares | names_solvent
+
+// A drawn list would often be too short to register a joint twice, or so long that all soon exist.
+pub type Registrations = [Registration; 5]
+
 // The names and words of one step.
 data Draft {
   specimen: Spelling,
@@ -35,35 +42,49 @@ data Draft {
 
 // These hold names as the step that made them spelled them.
 data Coat { place: Place, line: Int, resin: Substance, resin_name: Text, label: Text }
-data Site { place: Place, specimen: Text, joint: Text }
+data Site { place: Place, line: Int, specimen: Text, joint: Text }
 
 pub type Model {
   chart: Chart,
   pen: Pen,
   coats: List<Coat> = [],
   sites: List<Site> = [],
+  registered: List<Place> = [],
   accepted: Int = 0,
   rejected: Int = 0,
   malformed: Int = 0,
   log: List<List<u8>> = [],
   pub readonly bad_lines: Set<Int> = Set(),
   pub readonly undeclared_errors: List<Text> = [],
+  pub readonly joint_errors: List<Text> = [],
 }
 
-pub fn Model.new(answers: Answers, entries: [Entry], seed: u64) -> Model {
+pub fn Model.new(
+  answers: Answers,
+  entries: [Entry],
+  registrations: [Registration],
+  seed: u64,
+) -> Model {
   var writer = Pen(seed)
   chart = Chart(answers, edit writer)
   var model = Model { chart, pen: writer }
-  for index, entry in entries {
+  for index in 0..=entries.size {
+    for Registration { after, place, flaw } in registrations {
+      if Int(after) % (entries.size + 1) == index { model.register(model.next_line(), place, flaw) }
+    }
+
+    entry = entries.get(index) else break
     match entry {
-      :step(place, work, slip) => model.take_step(index + 1, place, work, slip)
-      :spoiled(place, work, mistake) => model.spoil_step(index + 1, place, work, mistake)
+      :step(place, work, slip) => model.take_step(model.next_line(), place, work, slip)
+      :spoiled(place, work, mistake) => model.spoil_step(model.next_line(), place, work, mistake)
       :comment => model.write([])
     }
   }
 
   model
 }
+
+fn Model.next_line(self) -> Int { @log.size + 1 }
 
 fn Model.write(edit self, words: [Text]) { @log.push(@pen.line(words).into_bytes()) }
 
@@ -129,12 +150,48 @@ fn Model.spoil_step(edit self, line: Int, place: Place, work: Work, mistake: Mis
   @malformed += 1
 }
 
+fn Model.register(edit self, line: Int, place: Place, flaw: Flaw?) {
+  specimen = @pen.name(specimen_names[place.specimen])
+  joint = @pen.name(joint_names[place.joint])
+  words: List<Text> = [specimen.typed, joint.typed, @pen.keyword("register")]
+  match flaw {
+    none => @write(words)
+    some(:blot(blot)) => @log.push(@pen.blotted(words, blot))
+    some(:declares) => @write(words + ["dissolving", "1"])
+    some(:names_solvent) => @write(words + [@pen.pick(["in", "with"]), "weißgeist"])
+  }
+
+  if flaw is not none {
+    @bad_lines.add(line)
+    @malformed += 1
+  } else if @sites.first_where(site => site.place == place) is some(site) {
+    @joint_errors.push(
+      "<stdin>:{line}: rejected: {specimen.shown}, {joint.shown}: this joint already exists, "
+        + "as {site.joint} from line {site.line}"
+    )
+    @bad_lines.add(line)
+    @rejected += 1
+  } else {
+    @sites.push(Site { place, line, specimen: specimen.shown, joint: joint.shown })
+    @registered.push(place)
+    @accepted += 1
+  }
+}
+
 fn Model.take_step(edit self, line: Int, place: Place, work: Work, slip: Slip?) {
   dissolved = @coats_met(place, work, :yes)
   lost = dissolved.map(coat => coat.line)
   declared = with_slip(lost, slip)
   Draft { specimen, joint, resin, solvent, words } = @draft(place, work, declared)
   @write(words)
+
+  is_new = not @sites.any(site => site.place == place)
+  is_unregistered = is_new and not @registered.is_empty()
+  if is_unregistered {
+    @joint_errors.push(
+      "<stdin>:{line}: rejected: {specimen.shown}, {joint.shown}: this joint isn't registered"
+    )
+  }
 
   for coat in dissolved {
     if not declared.has(coat.line) {
@@ -148,15 +205,15 @@ fn Model.take_step(edit self, line: Int, place: Place, work: Work, slip: Slip?) 
   is_unknown = (work.resin() is some(r) and not @chart.resins.has(r))
     or (work.solvent() is some(v) and not @chart.solvents.has(v))
     or not @coats_met(place, work, :unsure).is_empty()
-  if is_unknown or Set.of(declared) != Set.of(lost) {
+  if is_unregistered or is_unknown or Set.of(declared) != Set.of(lost) {
     @bad_lines.add(line)
     @rejected += 1
     return
   }
 
   @accepted += 1
-  if not @sites.any(site => site.place == place) {
-    @sites.push(Site { place, specimen: specimen.shown, joint: joint.shown })
+  if is_new {
+    @sites.push(Site { place, line, specimen: specimen.shown, joint: joint.shown })
   }
 
   @coats.retain(coat => not lost.has(coat.line))
