@@ -58,3 +58,20 @@ awk 'BEGIN {
 check 0 table wide
 same "$(grep -c '^Specimen' out) $(grep -c 'current consolidant epoxy$' out)" '20000 100000'
 same "$(tail -n 1 out)" '300,000 steps accepted, 0 rejected, 0 malformed'
+
+# The same collection is registered, and each joint is then mistyped once and registered again.
+awk 'BEGIN {
+  for (i = 0; i < 100000; i++) {
+    joint = "T-" (i % 20000) " joint-" int(i / 20000)
+    print joint, "register"
+    print joint, "apply B-72"
+    print joint "x", "wash with acetone"
+    print joint, "register"
+  }
+}' > registered
+check 1 table registered
+same "$(grep -c 'current consolidant B-72$' out) $(grep -c 'no consolidant' out)" '100000 0'
+same "$(tail -n 1 out)" '200,000 steps accepted, 200,000 rejected, 0 malformed'
+same "$(tail -n 2 err)" \
+  "registered:399999: rejected: T-19999, joint-4x: this joint isn't registered
+registered:400000: rejected: T-19999, joint-4: this joint already exists, as joint-4 from line 399997"
