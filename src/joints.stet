@@ -78,6 +78,17 @@ pub fn Joints.record(edit self, line: Int, step: Step, grid: Table) -> List<Obje
     }
   }
 
+  // A joint that's registered twice, or not at all, is the first reason given.
+  claim if step.action is :register and (old @by_id).get(id_of(step)) is some(joint) {
+    result.first() == :already_exists(joint.name, joint.first_line)
+  }
+
+  claim if old @has_registered
+      and step.action is not :register
+      and not (old @by_id).has(id_of(step)) {
+    result.first() == :unregistered
+  }
+
   // No layer is lost without being declared.
   claim every layer in before {
     @layers(id_of(step)).has(layer) or step.declared.has(layer.line)
@@ -124,11 +135,17 @@ pub spec fn Joints.accepts(self, step: Step, grid: Table) -> Bool {
 }
 
 // An accepted step leaves the layers that it didn't declare, in order, with its own on top. It
-// changes no other joint.
+// changes no other joint. Its joint then exists, and is still known by its first accepted step.
 pub spec fn Joints.is_after_step(self, earlier: Joints, line: Int, step: Step) -> Bool {
   id = id_of(step)
   kept = earlier.layers(id).filter(layer => not step.declared.has(layer.line))
   @layers(id) == kept + added(line, step)
+    and @has_registered == (earlier.has_registered or step.action is :register)
+    and @by_id.get(id) is some(joint)
+    and match earlier.by_id.get(id) {
+      some(was) => joint.name == was.name and joint.first_line == was.first_line
+      none => joint.name == step.joint and joint.first_line == line
+    }
     and every other: JointId { other == id or @by_id.get(other) == earlier.by_id.get(other) }
 }
 

@@ -1,5 +1,5 @@
 // Reads a log one line at a time, and says what's wrong with each line that it leaves out.
-import ./joints { Joint, Joints }
+import ./joints { Joint, JointId, Joints }
 import ./names { Name }
 import ./rules { Layer, Objection }
 import ./solubility { Table }
@@ -16,7 +16,11 @@ pub type Logbook {
   claim @lines_read >= 0 and @joints.is_from_first_lines(@lines_read)
   claim @rejected >= 0 and @malformed >= 0
 
-pub fn Logbook.new() -> Logbook { Logbook { joints: Joints.new() } }
+pub fn Logbook.new() -> Logbook {
+  claim result.joints.by_id.is_empty() and not result.joints.has_registered
+
+  Logbook { joints: Joints.new() }
+}
 
 pub fn Logbook.has_errors(self) -> Bool { @rejected > 0 or @malformed > 0 }
 
@@ -64,6 +68,22 @@ pub fn Logbook.read_line(edit self, line: [u8], grid: Table) -> List<Text> {
       @joints.layers(id).has(layer)
         or (steps.parse(line) returns some(step) and dissolves_on_purpose(step, joint, layer, grid))
     }
+  }
+
+  // Once the log has registered a joint, that lasts, and a joint appears only by being registered.
+  claim if (old @joints).has_registered {
+    @joints.has_registered and every id, _ in @joints.by_id {
+      (old @joints).by_id.has(id)
+        or (steps.parse(line) returns some(step)
+          and step.action is :register
+          and joints.id_of(step) == id)
+    }
+  }
+
+  // Registering leaves every joint's layers as they were, and is refused for a joint that exists.
+  claim if steps.parse(line) returns some(step) and step.action is :register {
+    (every id: JointId { @joints.layers(id) == (old @joints).layers(id) })
+      and result.is_empty() == not (old @joints).by_id.has(joints.id_of(step))
   }
 
   @lines_read += 1
