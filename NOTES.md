@@ -17,6 +17,12 @@ There are none.
 9. Registering never adds, removes or hides a layer, and is never accepted for a joint that exists.
 10. A log with no `register` step is checked by the rules for layers and substances alone, so it gets
     the report and the exit code that it did before there was such a step.
+11. A plan that's added to the end of its log is accepted, takes off exactly the layers asked for,
+    and leaves every other layer.
+12. For a log without errors, a plan is given whenever some series of washes would do that.
+13. A solvent is listed as safe exactly when a wash with it, declaring nothing, would be accepted on
+    that joint.
+14. A log with a rejected or malformed line gets no advice, and no file is ever changed.
 
 ## Other rules
 - A step that names a substance missing from the table is rejected, even on a bare joint.
@@ -55,3 +61,13 @@ There are none.
   mark that changes the direction of text, is malformed, even if that's in a comment.
 - A log needn't end with a line break, since some editors leave that out.
 - The first mistake in the table, such as a repeated name or a short row, stops the run with no report.
+- Advice gives solvents in the order and spelling of the table's heading, and a resin as its layer's
+  step spelled it.
+- A plan has its joints in the report's order and spelling, so a specimen is spelled as in its own
+  first accepted step, whichever joint that was on.
+- A plan quotes a name only if the log would otherwise refuse it, or read it as another name.
+- A layer is in a solvent's way if the table has a `?` for the two, whether or not the layer was asked
+  for, or if it would dissolve and wasn't asked for. One that a usable wash removes isn't in the way.
+- A number in LINES may have leading zeros, and may be of any size. One that's past the end of the log
+  gets "no joint has a layer from that line".
+- Giving an option twice is a wrong argument, so that a second `--remove` can't silently drop the first.
