@@ -5,13 +5,15 @@ import ./words { Malformed }
 
 pub type Effect = dissolves | spares | unknown
 
-// Substances are held by the keys of their names. The solvents are in the order of their columns.
-pub type Table { solvents: List<Text>, resins: Map<Text, Row> }
+// The solvents have the heading's order and spelling. Rows and cells go by the keys of names.
+pub type Table { pub readonly solvents: List<Name>, resins: Map<Text, Row> }
   // No solvent has two columns, so one answer can't overwrite another.
-  claim every later in 0..@solvents.size { not @solvents[..later].has(@solvents[later]) }
+  claim every later in 0..@solvents.size {
+    every earlier in 0..later { @solvents[earlier].key != @solvents[later].key }
+  }
 
   // Each row has a cell for each solvent, and for nothing else.
-  claim every _, row in @resins { row.keys() == @solvents }
+  claim every _, row in @resins { row.keys() == @solvents.map(solvent => solvent.key) }
 
 // What each solvent does to one resin.
 type Row = Map<Text, Effect>
@@ -19,9 +21,9 @@ type Row = Map<Text, Effect>
 pub type BadTable = empty | at_line(line: Int, reason: Text)
 
 pub fn Table.has_solvent(self, solvent: Name) -> Bool {
-  claim result == any column in @solvents { column == solvent.key }
+  claim result == any column in @solvents { column.key == solvent.key }
 
-  @solvents.has(solvent.key)
+  @solvents.any(column => column.key == solvent.key)
 }
 
 pub fn Table.has_resin(self, resin: Name) -> Bool {
@@ -85,11 +87,14 @@ fn from_heading(cells: [Text]) -> Table {
     fail Malformed { reason: "expected a heading: the word 'resin', and then the solvents" }
   }
 
-  var solvents = List<Text>()
+  var solvents = List<Name>()
   for cell in cells[1..] {
     solvent = Name(cell)
-    if solvents.has(solvent.key) { fail Malformed { reason: "{solvent} already has a column" } }
-    solvents.push(solvent.key)
+    if solvents.any(column => column.key == solvent.key) {
+      fail Malformed { reason: "{solvent} already has a column" }
+    }
+
+    solvents.push(solvent)
   }
 
   Table { solvents, resins: Map() }
@@ -120,10 +125,10 @@ fn Table.add_row(edit self, cells: [Text]) {
 
   var row: Row = Map()
   for column, answer in answers {
-    invariant row.keys() == @solvents[..column]
+    invariant row.keys() == @solvents[..column].map(solvent => solvent.key)
     invariant every at, effect in row.values() { answers[at].lower_ascii() == answer_for(effect) }
 
-    row[@solvents[column]] = parse_effect(answer)
+    row[@solvents[column].key] = parse_effect(answer)
   }
 
   @resins[resin.key] = row
@@ -162,10 +167,12 @@ spec fn Table.has_line(self, cells: [Text]) -> Bool {
   is_heading(cells, @solvents) or any resin, row in @resins { is_row(cells, resin, row) }
 }
 
-spec fn is_heading(cells: [Text], solvents: [Text]) -> Bool {
+spec fn is_heading(cells: [Text], solvents: [Name]) -> Bool {
   cells.size == solvents.size + 1
     and has_key(cells[0], "resin")
-    and every column, solvent in solvents { has_key(cells[column + 1], solvent) }
+    and every column, solvent in solvents {
+      Name(cells[column + 1]) returns name and name == solvent
+    }
 }
 
 // Whether the words are the resin's name, and then the row's answers in the order of the columns.

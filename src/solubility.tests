@@ -17,6 +17,11 @@ test "each pair has the answer in its cell" {
     == [:spares, :spares, :dissolves]
 }
 
+test "the solvents keep the order and spelling of the heading" {
+  expect table_of("resin water \" White  Spirit\" ACETONE").solvents.map(solvent => "{solvent}")
+    == ["water", "White Spirit", "ACETONE"]
+}
+
 test "nothing is known of a substance that's missing" {
   grid = table_of(sample)
   expect grid.effect(Name("toluene"), Name("gelatin")) == :unknown
