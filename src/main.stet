@@ -1,4 +1,4 @@
-// adhesive-log TABLE [LOG]
+// adhesive-log [--safe] TABLE [LOG]
 //
 // Exits with 1 if a step was rejected or malformed, and with 2 if the log couldn't be checked.
 import cli
@@ -19,6 +19,7 @@ import ./solubility { BadTable, Table }
 data Options {
   table_file: cli.File,  // which solvents dissolve which resins
   log_file: cli.File?,   // the log, which is standard input if it's left out
+  safe: Bool,            // add the solvents that each joint can stand to the report
 }
 
 Options is cli.Cli { table_file as "TABLE", log_file as "LOG" }
@@ -66,8 +67,14 @@ fn run(options: Options) -> u8 {
     result == if io.print_error called { 1 } else { 0 }
   }
 
-  claim if succeeds {
+  claim if succeeds and not options.safe {
     any read_log returned book { io.printed() == report.render(book).bytes }
+  }
+
+  claim if succeeds and options.safe {
+    any read_log(_, used) returned book {
+      book.has_errors() or io.printed() == report.render(book, used).bytes
+    }
   }
 
   // A bad table, a log that's cut off by a read error, or a lost report is never passed over.
@@ -75,8 +82,16 @@ fn run(options: Options) -> u8 {
     fails
   }
 
-  book = read_log(options.log_file, read_table(options.table_file))
-  io.with_stdout(add => add(report.render(book)))
+  grid = read_table(options.table_file)
+  book = read_log(options.log_file, grid)
+
+  // A step that was left out may still have been taken, so the record may not match the specimen.
+  if options.safe and book.has_errors() {
+    io.print_error("no advice: the log has errors")
+    return 1
+  }
+
+  io.with_stdout(add => add(report.render(book, if options.safe { grid } else { none })))
   if book.has_errors() { 1 } else { 0 }
 }
 

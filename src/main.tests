@@ -293,6 +293,77 @@ test "without a register, a mistyped joint still passes as a new one" with scena
   })
 }
 
+const bench_table = """
+  resin acetone ethanol "White Spirit" water
+  "Paraloid B-72" yes yes no no
+  "Butvar B-98" no yes no no
+  epoxy no no no no
+  shellac ? yes no no
+  wax no no yes no
+  "hide glue" no ? no yes
+
+  """
+
+// Asks about the log as a file and as standard input. Errors are expected under the file's name.
+fn expect_advice(option: Str, log: Str, expected: CommandResult) {
+  with_tool(() => {
+    write_file("table.txt", bench_table)
+    write_file("log.txt", log)
+    expect run_command("{option} table.txt log.txt") == expected
+    expect run_command("table.txt {option}", input: log)
+      == CommandResult { ..expected, stderr: expected.stderr.replace("log.txt", "<stdin>") }
+  })
+}
+
+test "--safe adds a line to each joint" with scenarios {
+  log = """
+    H-1 jaw apply shellac in ethanol
+    H-1 jaw apply epoxy
+    H-1 rib apply "Paraloid B-72" in acetone
+    H-1 rib apply wax
+    H-1 rib apply "hide glue" in water
+    H-2 skull register
+
+    """
+  expect_advice("--safe", log, CommandResult {
+    stdout: """
+      Specimen H-1
+        jaw: current consolidant epoxy
+          line 2: epoxy
+          line 1: shellac in ethanol
+          safe solvents: White Spirit, water
+        rib: current consolidant hide glue
+          line 5: hide glue in water
+          line 4: wax
+          line 3: Paraloid B-72 in acetone
+          no safe solvent
+
+      Specimen H-2
+        skull: no consolidant
+          safe solvents: acetone, ethanol, White Spirit, water
+
+      6 steps accepted, 0 rejected, 0 malformed
+
+      """,
+  })
+}
+
+test "a log with a rejected or a malformed line gets no advice" with scenarios {
+  option = "--safe"
+  (line, error) = each(
+    (
+      "H-1 jwa apply \"Paraloid B-72\" in acetone",
+      "rejected: H-1, jwa: this joint isn't registered",
+    ),
+    ("H-1 jaw apply", "malformed: expected a resin, but the line ends"),
+  )
+  expect_advice(
+    option,
+    "H-1 jaw register\n{line}\n{each("", "H-1 jaw apply wax\n")}",
+    CommandResult { exit_code: 1, stderr: "log.txt:2: {error}\nno advice: the log has errors\n" },
+  )
+}
+
 fn expect_match(take expected: Model) {
   with_tool(() => {
     write_file("table", expected.table_file())

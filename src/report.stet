@@ -1,17 +1,22 @@
 // Lays out the layers that remain at the end of a log.
 part proofs/report
 
+import ./advice
 import ./joints { Joint }
 import ./logbook { Logbook }
 import ./rules { Layer }
+import ./solubility { Table }
 
-// The counts at the end let the reader of a saved report see that steps were left out.
-pub fn render(book: Logbook) -> Text {
-  claim result == sections(book.joints.by_id.values()) + counts_line(book)
+// The counts at the end let the reader of a saved report see that steps were left out. Given a
+// table, it lists the solvents that are safe on each joint.
+pub fn render(book: Logbook, safe_by: Table? = none) -> Text {
+  claim result == sections(book.joints.by_id.values(), safe_by) + counts_line(book)
 
   // However the report is laid out, no joint is missing from it.
-  claim every joint in book.joints.by_id.values() { result.bytes.contains(joint_entry(joint)) } by {
-    shows_joint(book.joints.by_id.values(), joint, counts_line(book))
+  claim every joint in book.joints.by_id.values() {
+    result.bytes.contains(joint_entry(joint) + safe_line(joint, safe_by))
+  } by {
+    shows_joint(book.joints.by_id.values(), joint, safe_by, counts_line(book))
   }
 
   spec all = book.joints.by_id.values()
@@ -20,11 +25,12 @@ pub fn render(book: Logbook) -> Text {
   for _, joint in book.joints.by_id {
     invariant done + _rest.size() == all.size
     invariant by_specimen.keys() == specimens(all[..done])
-    invariant every key, text in by_specimen { text == section(all[..done], key) }
+    invariant every key, text in by_specimen { text == section(all[..done], key, safe_by) }
 
     prove joint == all[done]
     edit text = by_specimen.get_or_insert(joint.specimen.key, "Specimen {joint.specimen}\n")
     text.add(render_joint(joint))
+    if safe_by is some(grid) { text.add(render_safe_solvents(joint, grid)) }
     spec done += 1
   }
 
@@ -35,9 +41,9 @@ pub fn render(book: Logbook) -> Text {
     by_specimen.entry_list(),
     entry => entry.value.bytes + "\n",
     specimens(all),
-    key => section(all, key) + "\n",
+    key => section(all, key, safe_by) + "\n",
   )
-  prove report == sections(all)
+  prove report == sections(all, safe_by)
   report + render_counts(book)
 }
 
@@ -74,8 +80,17 @@ fn describe(layer: Layer) -> Text {
   if layer.carrier is some(solvent) { "{layer.resin} in {solvent}" } else { "{layer.resin}" }
 }
 
+fn render_safe_solvents(joint: Joint, grid: Table) -> Text {
+  claim result == safe_line(joint, grid)
+
+  safe = advice.safe_solvents(joint.layers, grid).map(solvent => solvent.spelling)
+  if safe.is_empty() { "    no safe solvent\n" } else { "    safe solvents: {safe.join(", ")}\n" }
+}
+
 // What the report has to say. These share no code with the functions above.
-spec fn sections(all: [Joint]) -> [u8] { specimens(all).flat_map(key => section(all, key) + "\n") }
+spec fn sections(all: [Joint], safe_by: Table?) -> [u8] {
+  specimens(all).flat_map(key => section(all, key, safe_by) + "\n")
+}
 
 // The key of each specimen, once, in the order of their first joints.
 spec fn specimens(all: [Joint]) -> [Text] {
@@ -88,10 +103,11 @@ spec fn specimens(all: [Joint]) -> [Text] {
   if earlier.has(last.specimen.key) { earlier } else { earlier + [last.specimen.key] }
 }
 
-spec fn section(all: [Joint], key: Text) -> [u8] {
+spec fn section(all: [Joint], key: Text, safe_by: Table?) -> [u8] {
   own = all.filter(joint => joint.specimen.key == key)
   first = own.first() else return []
-  "Specimen {first.specimen.spelling}\n" + own.flat_map(joint => joint_entry(joint))
+  "Specimen {first.specimen.spelling}\n"
+    + own.flat_map(joint => joint_entry(joint) + safe_line(joint, safe_by))
 }
 
 // The current consolidant is chosen by its line number, and not by its place in the list.
@@ -108,6 +124,16 @@ spec fn joint_entry(joint: Joint) -> [u8] {
 spec fn layer_line(layer: Layer) -> [u8] {
   carrier = if layer.carrier is some(solvent) { " in {solvent.spelling}" } else { "" }
   "    line {layer.line}: {layer.resin.spelling}{carrier}\n"
+}
+
+spec fn safe_line(joint: Joint, safe_by: Table?) -> [u8] {
+  grid = safe_by else return []
+  safe = grid.solvents.filter(solvent => every layer in joint.layers {
+    grid.effect(solvent, layer.resin) == :spares
+  })
+
+  if safe.is_empty() { return "    no safe solvent\n" }
+  "    safe solvents: " + safe.map(solvent => solvent.spelling).join(", ") + "\n"
 }
 
 spec fn counts_line(book: Logbook) -> [u8] {
