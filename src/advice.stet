@@ -7,3 +7,45 @@ import ./solubility { Table }
 pub fn safe_solvents(layers: [Layer], grid: Table) -> List<Name> {
   grid.solvents.filter(solvent => layers.all(layer => grid.effect(solvent, layer.resin) == :spares))
 }
+
+// The lines are those of the layers that it dissolves, in rising order.
+pub data Wash { solvent: Name, lines: List<Int> }
+
+// A series of washes, and the layers that it leaves on the joint.
+pub data Removal { washes: List<Wash>, left: List<Layer> }
+
+// Takes off as many of the asked layers as it can, and no others. Removing a layer never puts one
+// in a solvent's way, so no choice of wash can spoil a later one, and there's no need to search.
+pub fn remove(layers: [Layer], asked: Set<Int>, grid: Table) -> Removal {
+  var washes = List<Wash>(), left = copy layers
+  while best_wash(left, asked, grid) is some(wash) {
+    left.retain(layer => grid.effect(wash.solvent, layer.resin) != :dissolves)
+    washes.push(wash)
+  }
+
+  Removal { washes, left }
+}
+
+// The usable wash that removes the most layers, or on a tie the first in the table.
+fn best_wash(layers: [Layer], asked: Set<Int>, grid: Table) -> Wash? {
+  var best: Wash? = none
+  for solvent in grid.solvents {
+    if layers.any(layer => is_in_the_way(layer, solvent, asked, grid)) { continue }
+
+    dissolved = layers.filter(layer => grid.effect(solvent, layer.resin) == :dissolves)
+    if dissolved.size > (best?.lines.size else 0) {
+      best = Wash { solvent, lines: dissolved.map(layer => layer.line) }
+    }
+  }
+
+  best
+}
+
+// Whether the solvent can't be used while this layer is on the joint.
+fn is_in_the_way(layer: Layer, solvent: Name, asked: Set<Int>, grid: Table) -> Bool {
+  match grid.effect(solvent, layer.resin) {
+    :dissolves => not asked.has(layer.line)
+    :spares => false
+    :unknown => true
+  }
+}

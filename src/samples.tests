@@ -11,9 +11,9 @@ pub const table_text = """
   shellac  ?        yes      no
   """
 
-pub fn grid() -> Table {
-  solubility.parse(table_text.lines().map(line => copy line.bytes))
-}
+pub fn table_of(text: Str) -> Table { solubility.parse(text.lines().map(line => copy line.bytes)) }
+
+pub fn grid() -> Table { table_of(table_text) }
 
 pub fn step(line: Str) -> Step { steps.parse(line) else panic("the line has no step") }
 
