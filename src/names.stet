@@ -26,6 +26,13 @@ pub fn Name.new(word: Str) -> Name {
   Name { key, spelling: single_spaced(word) }
 }
 
+// The name as a word of the log. It's in quotes only if it wouldn't be read as this name otherwise.
+// No spelling has a double quote in it, since no word does.
+pub fn Name.written(self) -> Text {
+  is_read_bare = (words.split(@spelling) is [word] and Name(word).key == @key) catch _ { false }
+  if is_read_bare { @spelling } else { "\"{@spelling}\"" }
+}
+
 // Turkish pairs ı with I and i with İ, where other languages pair i with I. A log doesn't give its
 // language, so all four are one letter. name_key keeps ı, and turns İ into an i and a dot.
 fn without_capitals(text: Str) -> Text {

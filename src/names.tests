@@ -19,3 +19,27 @@ test "every letter in Unicode is the same in capitals, in lower case and with it
 test "raised, lowered and plain digits stay apart" {
   expect Set.of(["M1", "M¹", "M₁"].map(tooth => Name(tooth).key)).size == 3
 }
+
+test "a name is written in quotes only if the log needs them" {
+  bare =
+    each("H-1", "USNM#12", "Meckel's", "1,2-dichloroethane", "wash", "\u{200b}jaw", "a\u{2800}b")
+  expect Name(bare).written() == bare
+
+  quoted = each("left femur", "#12", "#", "jaw #", "'jaw'", "«jaw»", "\u{200b}#12", "\u{200b}'jaw")
+  expect Name(quoted).written() == "\"{quoted}\""
+}
+
+test "any name that a line can hold is read back as it's written, whatever comes after it" {
+  odd = ["White_Space", "Quotation_Mark", "Dash"].flat_map(property => samples.chars_with(property))
+    + ['#', ',', '\u{200b}', '\u{feff}', '\u{301}', '\u{2800}', 'x']
+  usable = odd.filter(char => char == '\t' or (char != '"' and not char.is_unsafe_to_print()))
+  for first in usable {
+    for second in usable {
+      for word in ["{first}{second}x", "x{first}{second}"] {
+        name = Name(word)
+        expect words.split("{name.written()} next").map(each => Name(each).key)
+          == [name.key, "next"]
+      }
+    }
+  }
+}
