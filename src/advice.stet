@@ -49,3 +49,28 @@ fn is_in_the_way(layer: Layer, solvent: Name, asked: Set<Int>, grid: Table) -> B
     :unknown => true
   }
 }
+
+// Says why no wash takes this resin off, given the layers that `remove` left.
+pub fn obstacles(resin: Name, left: [Layer], asked: Set<Int>, grid: Table) -> List<Text> {
+  solvents = grid.solvents.filter(solvent => grid.effect(solvent, resin) == :dissolves)
+  if solvents.is_empty() {
+    return ["no solvent in the table is known to dissolve {resin}"]
+  }
+
+  var reasons = List<Text>()
+  for solvent in solvents {
+    for layer in left {
+      if not is_in_the_way(layer, solvent, asked, grid) { continue }
+
+      reasons.push(
+        if grid.effect(solvent, layer.resin) == :dissolves {
+          "{solvent} would also dissolve {layer.mention()}"
+        } else {
+          "the table doesn't say whether {solvent} dissolves {layer.mention()}"
+        }
+      )
+    }
+  }
+
+  reasons
+}

@@ -49,3 +49,19 @@ test "one wash clears the way for the next" {
   washes = remove(pile(["x", "x", "y", "z"]), Set.of([1, 2, 3, 4]), grid).washes
   expect washes.map(wash => "{wash.solvent} {wash.lines}") == ["c [4]", "b [3]", "a [1, 2]"]
 }
+
+test "a resin that nothing is known to dissolve has one reason" {
+  grid = samples.table_of("resin a b\nepoxy no ?")
+  expect obstacles(Name("Epoxy"), pile(["Epoxy", "epoxy"]), Set.of([1]), grid)
+    == ["no solvent in the table is known to dissolve Epoxy"]
+}
+
+test "obstacles go by solvent and then from the oldest, and an asked layer is one only by its ?" {
+  left = pile(["B-98", "shellac", "B-72", "epoxy", "b-72"])
+  expect obstacles(Name("B-72"), left, Set.of([2, 3]), samples.grid()) == [
+    "the table doesn't say whether acetone dissolves the shellac from line 2",
+    "acetone would also dissolve the b-72 from line 5",
+    "ethanol would also dissolve the B-98 from line 1",
+    "ethanol would also dissolve the b-72 from line 5",
+  ]
+}

@@ -117,12 +117,11 @@ fn explain(objection: Objection) -> Text {
     :unregistered => "this joint isn't registered"
     :unknown_resin(resin) => "the table has no resin called {resin}"
     :unknown_solvent(solvent) => "the table has no solvent called {solvent}"
-    :undeclared(solvent, layer) => "{solvent} would dissolve {mention(layer)}, which isn't declared"
+    :undeclared(solvent, layer) =>
+      "{solvent} would dissolve {layer.mention()}, which isn't declared"
     :unknown_effect(solvent, layer) =>
-      "the table doesn't say whether {solvent} dissolves {mention(layer)}"
-    :not_dissolved(layer) => "{mention(layer)} is declared, but this step wouldn't dissolve it"
+      "the table doesn't say whether {solvent} dissolves {layer.mention()}"
+    :not_dissolved(layer) => "{layer.mention()} is declared, but this step wouldn't dissolve it"
     :no_such_layer(line) => "line {line} is declared, but the joint has no layer from that line"
   }
 }
-
-fn mention(layer: Layer) -> Text { "the {layer.resin} from line {layer.line}" }

@@ -6,6 +6,8 @@ import ./steps { Step }
 // A resin on a joint. It's known by the line that applied it.
 pub data Layer { line: Int, resin: Name, carrier: Name? }
 
+pub fn Layer.mention(self) -> Text { "the {@resin} from line {@line}" }
+
 pub type Objection =
   | already_exists(Name, first_line: Int)  // The step registers a joint that isn't new.
   | unregistered                           // The step would make a joint without registering it.
