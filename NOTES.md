@@ -70,4 +70,4 @@ There are none.
   for, or if it would dissolve and wasn't asked for. One that a usable wash removes isn't in the way.
 - A number in LINES may have leading zeros, and may be of any size. One that's past the end of the log
   gets "no joint has a layer from that line".
-- Giving an option twice is a wrong argument, so that a second `--remove` can't silently drop the first.
+- Giving `--remove` twice is a wrong argument, so that the second can't silently drop the first.

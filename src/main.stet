@@ -1,10 +1,13 @@
-// adhesive-log [--safe] TABLE [LOG]
+// adhesive-log [--safe | --remove LINES] TABLE [LOG]
 //
-// Exits with 1 if a step was rejected or malformed, and with 2 if the log couldn't be checked.
+// Exits with 1 if a step was rejected or malformed, or if there's no plan, and with 2 if the log
+// couldn't be checked.
 import cli
 import io
 import ./logbook { Logbook }
+import ./plans { NoPlan }
 import ./report
+import ./requests { LineList, Request }
 import ./solubility { BadTable, Table }
 
 // Checks a fossil preparation log, and reports the layers of resin on each joint.
@@ -20,9 +23,13 @@ data Options {
   table_file: cli.File,  // which solvents dissolve which resins
   log_file: cli.File?,   // the log, which is standard input if it's left out
   safe: Bool,            // add the solvents that each joint can stand to the report
-}
+  // print the washes that take off just the layers from these lines, such as 3,5
+  remove: LineList?,
+} where not safe or remove is none, "--safe and --remove can't be given together"
 
-Options is cli.Cli { table_file as "TABLE", log_file as "LOG" }
+Options is cli.Cli {
+  table_file as "TABLE", log_file as "LOG", remove as "--remove LINES"
+}
 
 fn read_table(file: cli.File) -> Table {
   var lines = List<List<u8>>()
@@ -62,12 +69,27 @@ fn check_line(edit book: Logbook, line: [u8], grid: Table, source: Str) {
   for error in errors { io.print_error("{source}:{book.lines_read}: {error}") }
 }
 
+fn print_plan(book: Logbook, request: Request, grid: Table) -> u8 {
+  plan = plans.make(book.joints, request, grid) catch e {
+    for refusal in e.refusals {
+      for reason in refusal.reasons.value {
+        io.print_error("no plan: line {refusal.line}: {reason}")
+      }
+    }
+
+    return 1
+  }
+
+  io.with_stdout(add => add(plans.render(plan, book.joints)))
+  0
+}
+
 fn run(options: Options) -> u8 {
   claim if succeeds {
     result == if io.print_error called { 1 } else { 0 }
   }
 
-  claim if succeeds and not options.safe {
+  claim if succeeds and not options.safe and options.remove is none {
     any read_log returned book { io.printed() == report.render(book).bytes }
   }
 
@@ -86,10 +108,12 @@ fn run(options: Options) -> u8 {
   book = read_log(options.log_file, grid)
 
   // A step that was left out may still have been taken, so the record may not match the specimen.
-  if options.safe and book.has_errors() {
+  if (options.safe or options.remove is not none) and book.has_errors() {
     io.print_error("no advice: the log has errors")
     return 1
   }
+
+  if options.remove is some(list) { return print_plan(book, Request(list), grid) }
 
   io.with_stdout(add => add(report.render(book, if options.safe { grid } else { none })))
   if book.has_errors() { 1 } else { 0 }
@@ -101,7 +125,7 @@ fn main() -> u8 {
   claim every run returned code { result == code }
   claim if run failed _ { result == 2 }
 
-  options = cli.read<Options>("adhesive-log") catch e { return cli.report(e) }
+  options = cli.read<Options>("adhesive-log", reject_repeats: true) catch e { return cli.report(e) }
   run(options) catch failure {
     table_name = options.table_file.text()
     io.print_error(match failure {

@@ -78,11 +78,12 @@ test "a bad table or a missing file exits with 2, and gives no report" with scen
   })
 }
 
-test "the help gives the grammar" with scenarios {
+test "the help gives the grammar and the options" with scenarios {
   with_tool(() => {
     help = run_command("--help").stdout
     expect help.contains("SPECIMEN JOINT wash with SOLVENT")
     expect help.contains("SPECIMEN JOINT register")
+    expect help.contains("--safe") and help.contains("--remove LINES")
   })
 }
 
@@ -349,7 +350,7 @@ test "--safe adds a line to each joint" with scenarios {
 }
 
 test "a log with a rejected or a malformed line gets no advice" with scenarios {
-  option = "--safe"
+  option = each("--safe", "--remove 3")
   (line, error) = each(
     (
       "H-1 jwa apply \"Paraloid B-72\" in acetone",
@@ -362,6 +363,112 @@ test "a log with a rejected or a malformed line gets no advice" with scenarios {
     "H-1 jaw register\n{line}\n{each("", "H-1 jaw apply wax\n")}",
     CommandResult { exit_code: 1, stderr: "log.txt:2: {error}\nno advice: the log has errors\n" },
   )
+}
+
+test "--remove prints washes, of which one may clear the way for another" with scenarios {
+  log = """
+    H-204 "left femur" register
+    H-204 "left femur" apply shellac in ethanol
+    H-204 "left femur" apply "Paraloid B-72"
+    H-204 "left femur" apply epoxy
+    h-204 "Left Femur" apply "hide glue" in water
+
+    """
+  expect_advice("--remove 3,2,5", log, CommandResult {
+    stdout: """
+
+      H-204 "left femur" wash with water dissolving 5
+      H-204 "left femur" wash with ethanol dissolving 2, 3
+
+      """,
+  })
+}
+
+test "a plan follows the report's order, and quotes only what the log needs" with scenarios {
+  log = """
+    "#12" jaw apply "Butvar B-98" in ethanol
+    "H-1" rib apply wax
+    H-1 rib apply "Paraloid B-72"
+    "#12" tooth apply "Paraloid B-72"
+    H-1 rib apply "Butvar B-98"
+    "#12" jaw apply "Paraloid B-72" in acetone
+    "#12" tooth apply wax  # for the mould
+    """
+  expect_advice("--remove 6,2,5,3,4,2,7", log, CommandResult {
+    stdout: """
+
+      "#12" jaw wash with acetone dissolving 6
+      "#12" tooth wash with acetone dissolving 4
+      "#12" tooth wash with "White Spirit" dissolving 7
+      H-1 rib wash with ethanol dissolving 3, 5
+      H-1 rib wash with "White Spirit" dissolving 2
+
+      """,
+  })
+}
+
+test "one layer that can't be taken off means no plan for any joint" with scenarios {
+  log = """
+    H-1 jaw apply "Butvar B-98" in ethanol
+    H-1 jaw apply "Paraloid B-72" in acetone
+    H-1 rib apply wax
+
+    """
+  expect_advice("--remove 1,3", log, CommandResult {
+    exit_code: 1,
+    stderr: "no plan: line 1: ethanol would also dissolve the Paraloid B-72 from line 2\n",
+  })
+}
+
+test "each solvent that dissolves an asked layer gets its own reasons" with scenarios {
+  log = "H-1 jaw apply shellac in ethanol\nH-1 jaw apply \"Paraloid B-72\"\n"
+  expect_advice("--remove 2", log, CommandResult {
+    exit_code: 1,
+    stderr: """
+      no plan: line 2: the table doesn't say whether acetone dissolves the shellac from line 1
+      no plan: line 2: ethanol would also dissolve the shellac from line 1
+
+      """,
+  })
+}
+
+test "there's no plan for a resin that nothing dissolves" with scenarios {
+  expect_advice("--remove 2", "H-1 jaw register\nH-1 jaw apply epoxy\n", CommandResult {
+    exit_code: 1,
+    stderr: "no plan: line 2: no solvent in the table is known to dissolve epoxy\n",
+  })
+}
+
+test "there's no plan for a layer that's already gone" with scenarios {
+  log = """
+    H-1 jaw apply "Paraloid B-72" in acetone
+    H-1 jaw apply "Butvar B-98" in ethanol dissolving 1
+
+    """
+  expect_advice("--remove 1", log, CommandResult {
+    exit_code: 1,
+    stderr: "no plan: line 1: no joint has a layer from that line\n",
+  })
+}
+
+test "both options, a repeated one or a bad list exits with 2, before the log is read"
+    with scenarios {
+  options = each(
+    "--safe --remove 1",
+    "--remove 1 --remove 2",
+    "--remove",
+    "--remove ''",
+    "--remove 0",
+    "--remove -1",
+    "--remove 1,",
+    "--remove 1,,2",
+    "--remove '1, 2'",
+  )
+  with_tool(() => {
+    actual = run_command("table {options}", input: "T-1 jaw\n")
+    expect actual.exit_code == 2 and actual.stdout == ""
+    expect actual.stderr.contains("--remove") and not actual.stderr.contains("malformed")
+  })
 }
 
 fn expect_match(take expected: Model) {
