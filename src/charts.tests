@@ -1,5 +1,5 @@
 // The model's table of solvents and resins, and the sound and damaged files that it's written as.
-import ./pen { Blot, Pen }
+import ./pen { Blot, Pen, Spelling }
 
 // The names in each list are different, though some are barely so, and some are also keywords.
 pub const resin_names: List<Text> = ["paraloid b-72", "paraloid b72", "in", "paraloid"]
@@ -12,8 +12,9 @@ pub type Substance = Int where 0 <= it <= 3
 pub type Answer = yes | no | unsure
 pub type Answers = [[Answer; 4]; 4]
 
-// Only the listed resins and solvents are in the table, and in that order.
-pub data Chart { answers: Answers, resins: List<Int>, solvents: List<Int> }
+// Only the listed resins and solvents are in the table, and in that order. The heading has a
+// spelling for each of those solvents.
+pub data Chart { answers: Answers, resins: List<Int>, solvents: List<Int>, heading: List<Spelling> }
 
 pub type Damage =
   | no_heading
@@ -25,11 +26,10 @@ pub type Damage =
   | blotted_row(Blot)
 
 pub fn Chart.new(answers: Answers, edit pen: Pen, at_least: Int = 0) -> Chart {
-  Chart {
-    answers,
-    resins: some_substances(edit pen, at_least),
-    solvents: some_substances(edit pen, at_least),
-  }
+  resins = some_substances(edit pen, at_least)
+  solvents = some_substances(edit pen, at_least)
+  heading = solvents.map(solvent => pen.name(solvent_names[solvent]))
+  Chart { answers, resins, solvents, heading }
 }
 
 // Most tables are nearly full, or few steps would be accepted.
@@ -53,8 +53,7 @@ fn Chart.row(self, resin: Int, edit pen: Pen) -> List<Text> {
 
 // The words of the heading, and then those of each row.
 fn Chart.words(self, edit pen: Pen) -> List<List<Text>> {
-  heading =
-    [pen.keyword("resin")] + @solvents.map(solvent => pen.name(solvent_names[solvent]).typed)
+  heading = [pen.keyword("resin")] + @heading.map(solvent => solvent.typed)
   [heading] + @resins.map(resin => @row(resin, edit pen))
 }
 

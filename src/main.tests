@@ -1,7 +1,7 @@
 // These tests run the real main on a simulated machine.
 import server/scenarios { CommandResult, run_command, write_file }
 import ./charts { Answers, Chart, Damage }
-import ./model { Entry, Model, Registrations }
+import ./model { Coats, Entry, Model, Registrations }
 import ./pen { Pen }
 import ./samples
 
@@ -499,6 +499,48 @@ test "matches the model when joints are registered" (
   seed: u64,
 ) with scenarios {
   expect_match(Model(answers, entries, registrations, seed))
+}
+
+// The lines of the layers in a report.
+fn layer_lines(report: Str) -> Set<Int> {
+  Set.of(
+    report.lines().filter_map(line => (try line.strip_prefix("    line ")).cut(':').0.to_int())
+  )
+}
+
+test "advice matches the model, and a plan that's added to its log does what was asked" (
+  answers: Answers,
+  entries: List<Entry>,
+  coats: Coats,
+  registrations: Registrations?,
+  seed: u64,
+) with scenarios {
+  all_entries = model.coat_entries(coats) + entries
+  var expected = Model(
+    answers,
+    all_entries,
+    if registrations is some(drawn) { drawn[..] } else { [] },
+    seed,
+    is_sound: true,
+  )
+  log = expected.log_file()
+  with_tool(() => {
+    write_file("table", expected.table_file())
+    expect run_command("--safe table", input: log)
+      == CommandResult { stdout: expected.report(lists_safe: true) }
+
+    for _ in 0..4 {
+      asked = expected.draw_request()
+      (stdout, stderr) = expected.removal(asked)
+      actual = run_command("--remove {asked.map(line => "{line}").join(",")} table", input: log)
+      expect actual == CommandResult { exit_code: if stderr == "" { 0 } else { 1 }, stdout, stderr }
+      if actual.exit_code != 0 { continue }
+
+      after = run_command("table", input: concat([log, actual.stdout]))
+      expect after.exit_code == 0
+      expect layer_lines(after.stdout) == Set.of(expected.layer_lines()).difference(Set.of(asked))
+    }
+  })
 }
 
 test "a damaged table stops the run at its bad line" (answers: Answers, damage: Damage, seed: u64)

@@ -59,29 +59,39 @@ pub type Model {
   pub readonly joint_errors: List<Text> = [],
 }
 
+// A sound log leaves out each line that would have had an error.
 pub fn Model.new(
   answers: Answers,
   entries: [Entry],
   registrations: [Registration],
   seed: u64,
+  is_sound: Bool = false,
 ) -> Model {
   var writer = Pen(seed)
   chart = Chart(answers, edit writer)
   var model = Model { chart, pen: writer }
   for index in 0..=entries.size {
     for Registration { after, place, flaw } in registrations {
-      if Int(after) % (entries.size + 1) == index { model.register(model.next_line(), place, flaw) }
+      if Int(after) % (entries.size + 1) != index { continue }
+
+      model.attempt(is_sound, (edit next) => next.register(next.next_line(), place, flaw))
     }
 
     entry = entries.get(index) else break
-    match entry {
-      :step(place, work, slip) => model.take_step(model.next_line(), place, work, slip)
-      :spoiled(place, work, mistake) => model.spoil_step(model.next_line(), place, work, mistake)
-      :comment => model.write([])
-    }
+    model.attempt(is_sound, (edit next) => match entry {
+      :step(place, work, slip) => next.take_step(next.next_line(), place, work, slip)
+      :spoiled(place, work, mistake) => next.spoil_step(next.next_line(), place, work, mistake)
+      :comment => next.write([])
+    })
   }
 
   model
+}
+
+fn Model.attempt(edit self, is_sound: Bool, add_line: fn(edit Model)) {
+  before = copy self
+  add_line(edit self)
+  if is_sound and not @bad_lines.is_empty() { self = before }
 }
 
 fn Model.next_line(self) -> Int { @log.size + 1 }
@@ -236,11 +246,16 @@ pub fn Model.table_file(edit self) -> List<u8> { @chart.file(edit @pen) }
 
 pub fn Model.log_file(edit self) -> List<u8> { @pen.file(@log) }
 
-pub fn Model.report(self) -> Text {
-  var specimens = List<Int>(), text = ""
+// The joints of each specimen, in the report's order.
+fn Model.sections(self) -> List<List<Site>> {
+  var specimens = List<Int>()
   for site in @sites { specimens.push_unique(site.place.specimen) }
-  for specimen in specimens {
-    sites = @sites.filter(site => site.place.specimen == specimen)
+  specimens.map(specimen => @sites.filter(site => site.place.specimen == specimen))
+}
+
+pub fn Model.report(self, lists_safe: Bool = false) -> Text {
+  var text = ""
+  for sites in @sections() {
     text.add("Specimen {sites[0].specimen}\n")
     for site in sites {
       coats = @coats.filter(coat => coat.place == site.place).sorted_by(coat => -coat.line)
@@ -252,6 +267,7 @@ pub fn Model.report(self) -> Text {
 
       text.add("  {site.joint}: {status}\n")
       for coat in coats { text.add("    line {coat.line}: {coat.label}\n") }
+      if lists_safe { text.add("    {@safe_line(coats)}\n") }
     }
 
     text.add("\n")
@@ -259,4 +275,98 @@ pub fn Model.report(self) -> Text {
 
   noun = if @accepted == 1 { "step" } else { "steps" }
   text + "{@accepted} {noun} accepted, {@rejected} rejected, {@malformed} malformed\n"
+}
+
+fn Model.answer(self, coat: Coat, column: Int) -> Answer {
+  @chart.answers[coat.resin][@chart.solvents[column]]
+}
+
+fn Model.columns(self) -> List<Int> { List.filled_by(@chart.solvents.size, column => column) }
+
+fn Model.safe_line(self, coats: [Coat]) -> Text {
+  safe = @columns().filter(column => coats.all(coat => @answer(coat, column) == :no))
+  if safe.is_empty() { return "no safe solvent" }
+  "safe solvents: " + safe.map(column => @chart.heading[column].shown).join(", ")
+}
+
+// Most of the layers, in any order and with repeats, and now and then a line that may have none.
+pub fn Model.draw_request(edit self) -> List<Int> {
+  var lines = List<Int>()
+  for line in @layer_lines() {
+    for _ in 0..[0, 1, 1, 1, 1, 2][@pen.below(6)] { lines.insert(@pen.below(lines.size + 1), line) }
+  }
+
+  if lines.is_empty() or @pen.below(8) == 0 { lines.push(1 + @pen.below(@next_line())) }
+  lines
+}
+
+pub fn Model.layer_lines(self) -> List<Int> { @coats.map(coat => coat.line) }
+
+// The model's names need quotes for these two reasons alone.
+fn quoted(name: Str) -> Text {
+  if name.has(' ') or name.starts_with("#") { "\"{name}\"" } else { name }
+}
+
+// Returns the text of every usable wash, and the layers that they leave on all joints.
+fn Model.wash_off(self, asked: [Int]) -> (Text, List<Coat>) {
+  var text = "\n", left = copy @coats
+  for sites in @sections() {
+    for site in sites {
+      loop {
+        here = left.filter(coat => coat.place == site.place)
+        lost = @columns()
+          .map(column => here.filter(coat => @answer(coat, column) == :yes).map(coat => coat.line))
+        usable = @columns().filter(
+          column => lost[column].any(line => asked.has(line))
+            and not lost[column].any(line => not asked.has(line))
+            and not here.any(coat => @answer(coat, column) == :unsure)
+        )
+        ranked = usable.sorted_by(column => (-lost[column].size, column))
+        best = ranked.first() else break
+        text.add("{quoted(sites[0].specimen)} {quoted(site.joint)} wash with ")
+        text.add("{quoted(@chart.heading[best].shown)} dissolving ")
+        text.add(lost[best].sorted().map(line => "{line}").join(", ") + "\n")
+        left.retain(coat => not lost[best].has(coat.line))
+      }
+    }
+  }
+
+  (text, left)
+}
+
+// What --remove prints on standard output and on standard error.
+pub fn Model.removal(self, asked: [Int]) -> (Text, Text) {
+  (plan, left) = @wash_off(asked)
+  var errors = ""
+  for line in Set.of(asked).keys().sorted() {
+    start = "no plan: line {line}:"
+    if not @layer_lines().has(line) { errors.add("{start} no joint has a layer from that line\n") }
+
+    stuck = left.first_where(coat => coat.line == line) else continue
+    columns = @columns().filter(column => @answer(stuck, column) == :yes)
+    if columns.is_empty() {
+      errors.add("{start} no solvent in the table is known to dissolve {stuck.resin_name}\n")
+    }
+
+    for column in columns {
+      solvent = @chart.heading[column].shown
+      for coat in left.filter(coat => coat.place == stuck.place) {
+        layer = "the {coat.resin_name} from line {coat.line}"
+        if @answer(coat, column) == :unsure {
+          errors.add("{start} the table doesn't say whether {solvent} dissolves {layer}\n")
+        } else if @answer(coat, column) == :yes and not asked.has(coat.line) {
+          errors.add("{start} {solvent} would also dissolve {layer}\n")
+        }
+      }
+    }
+  }
+
+  if errors.is_empty() { (plan, "") } else { ("", errors) }
+}
+
+// Piles up bare resins, which dissolve nothing, so that joints have enough layers to plan for.
+pub type Coats = [(Place, Substance); 10]
+
+pub fn coat_entries(coats: Coats) -> List<Entry> {
+  coats.map(((place, resin)) => :step(place, :coat(resin), none))
 }
