@@ -75,3 +75,27 @@ same "$(tail -n 1 out)" '200,000 steps accepted, 200,000 rejected, 0 malformed'
 same "$(tail -n 2 err)" \
   "registered:399999: rejected: T-19999, joint-4x: this joint isn't registered
 registered:400000: rejected: T-19999, joint-4: this joint already exists, as joint-4 from line 399997"
+
+# Advice on the wide collection lists water and acetone for each joint's epoxy.
+check 0 --safe table wide
+same "$(grep -c '^    safe solvents: acetone, water$' out)" 100000
+
+# One argument can name about 20,000 lines. The plan for them is added to a log of 200,000 steps.
+awk 'BEGIN {
+  for (i = 0; i < 200000; i++) print "T-" (i % 20000), "joint-" int(i / 40000), "apply B-72"
+}' > coated
+check 1 --remove "$(seq -s , 1 20000)" table coated
+same "$(wc -c < out) $(wc -l < err)" '0 20000'
+same "$(tail -n 1 err)" 'no plan: line 20000: acetone would also dissolve the B-72 from line 40000'
+check 0 --remove "$(seq -s , 1 10000),$(seq -s , 20001 30000)" table coated
+same "$(tail -n 1 out)" 'T-9999 joint-0 wash with acetone dissolving 10000, 30000'
+cat out >> coated
+check 0 table coated
+same "$(grep -c 'no consolidant' out) $(grep -c '^    line ' out)" '10000 180000'
+
+# All 10,000 layers of one joint are asked for, and then all but the oldest.
+awk 'BEGIN { for (i = 0; i < 10000; i++) print "T-1 jaw apply B-72" }' > pile
+check 0 --remove "$(seq -s , 1 10000)" table pile
+same "$(tail -n 1 out)" "T-1 jaw wash with acetone dissolving $(seq -s ', ' 1 10000)"
+check 1 --remove "$(seq -s , 2 10000)" table pile
+same "$(grep -c 'acetone would also dissolve the B-72 from line 1$' err) $(wc -l < err)" '9999 9999'
