@@ -1,7 +1,11 @@
 // Says what could be done to one joint next.
+part proofs/advice
+
+import ./joints { Joints }
 import ./names { Name }
 import ./rules { Layer }
 import ./solubility { Table }
+import ./steps { Step }
 
 // The solvents that are known to spare all of these layers.
 pub fn safe_solvents(layers: [Layer], grid: Table) -> List<Name> {
@@ -17,8 +21,27 @@ pub data Removal { washes: List<Wash>, left: List<Layer> }
 // Takes off as many of the asked layers as it can, and no others. Removing a layer never puts one
 // in a solvent's way, so no choice of wash can spoil a later one, and there's no need to search.
 pub fn remove(layers: [Layer], asked: Set<Int>, grid: Table) -> Removal {
+  proved require joints.lines_rise(layers)
+  claim terminates
+  claim are_accepted(result.washes, layers, grid) and result.left == after(result.washes, layers)
+  claim is_stuck(result.left, asked, grid)
+
+  // No layer is lost that wasn't asked for, even if some that were have to stay.
+  claim every layer in layers { asked.has(layer.line) or result.left.has(layer) }
+
   var washes = List<Wash>(), left = copy layers
   while best_wash(left, asked, grid) is some(wash) {
+    invariant joints.lines_rise(left)
+    invariant are_accepted(washes, layers, grid) and left == after(washes, layers)
+    invariant every layer in layers { asked.has(layer.line) or left.has(layer) }
+    decreases left.size
+
+    prove is_accepted(wash, left, grid)
+    proof filter_same(
+      left,
+      layer => grid.effect(wash.solvent, layer.resin) != :dissolves,
+      layer => not wash.lines.has(layer.line),
+    )
     left.retain(layer => grid.effect(wash.solvent, layer.resin) != :dissolves)
     washes.push(wash)
   }
@@ -28,6 +51,16 @@ pub fn remove(layers: [Layer], asked: Set<Int>, grid: Table) -> Removal {
 
 // The usable wash that removes the most layers, or on a tie the first in the table.
 fn best_wash(layers: [Layer], asked: Set<Int>, grid: Table) -> Wash? {
+  claim (result is none) == is_stuck(layers, asked, grid)
+  claim if result is some(wash) {
+    grid.solvents.has(wash.solvent)
+      and is_usable(wash.solvent, layers, asked, grid)
+      and wash.lines
+        == layers
+          .filter(layer => grid.effect(wash.solvent, layer.resin) == :dissolves)
+          .map(layer => layer.line)
+  }
+
   var best: Wash? = none
   for solvent in grid.solvents {
     if layers.any(layer => is_in_the_way(layer, solvent, asked, grid)) { continue }
@@ -52,25 +85,27 @@ fn is_in_the_way(layer: Layer, solvent: Name, asked: Set<Int>, grid: Table) -> B
 
 // Says why no wash takes this resin off, given the layers that `remove` left.
 pub fn obstacles(resin: Name, left: [Layer], asked: Set<Int>, grid: Table) -> List<Text> {
+  // A layer that's stuck is never left without a reason.
+  claim if is_stuck(left, asked, grid)
+      and left.any(layer => layer.resin.key == resin.key and asked.has(layer.line)) {
+    not result.is_empty()
+  }
+
   solvents = grid.solvents.filter(solvent => grid.effect(solvent, resin) == :dissolves)
   if solvents.is_empty() {
     return ["no solvent in the table is known to dissolve {resin}"]
   }
 
-  var reasons = List<Text>()
-  for solvent in solvents {
-    for layer in left {
-      if not is_in_the_way(layer, solvent, asked, grid) { continue }
+  solvents.flat_map(solvent => {
+    in_the_way = left.filter(layer => is_in_the_way(layer, solvent, asked, grid))
+    in_the_way.map(layer => explain(layer, solvent, grid))
+  })
+}
 
-      reasons.push(
-        if grid.effect(solvent, layer.resin) == :dissolves {
-          "{solvent} would also dissolve {layer.mention()}"
-        } else {
-          "the table doesn't say whether {solvent} dissolves {layer.mention()}"
-        }
-      )
-    }
+fn explain(in_the_way: Layer, solvent: Name, grid: Table) -> Text {
+  if grid.effect(solvent, in_the_way.resin) == :dissolves {
+    "{solvent} would also dissolve {in_the_way.mention()}"
+  } else {
+    "the table doesn't say whether {solvent} dissolves {in_the_way.mention()}"
   }
-
-  reasons
 }
