@@ -18,14 +18,59 @@ pub data Refusal { line: Text, reasons: Reasons }
 pub type Reasons = Frozen<List<Text>>
 
 pub fn make(all: Joints, request: Request, grid: Table) -> Plan {
+  // Every asked line has a layer, and on every joint the plan takes off just those.
+  claim if succeeds {
+    request.too_large.is_empty()
+      and (every line in request.lines { has_layer(all, line) })
+      and (every id, _ in result { all.by_id.has(id) })
+      and every id, joint in all.by_id {
+        advice.takes_off_exactly(washes_for(result, id), joint.layers, request.lines, grid)
+      }
+  }
+
+  // A plan is refused only if no series of washes would do.
+  claim if fails {
+    not request.too_large.is_empty()
+      or (any line in request.lines { not has_layer(all, line) })
+      or any _, joint in all.by_id { is_hopeless(joint.layers, request.lines, grid) }
+  }
+
+  claim if fails NoPlan(e) {
+    not e.refusals.is_empty()
+      and every refusal in e.refusals { not refusal.reasons.value.is_empty() }
+  }
+
   asked = request.lines
   var plan: Plan = Map(), found = Set<Int>(), stuck = Map<Int, Reasons>()
   for id, joint in all.by_id {
+    invariant every line in found { has_layer(all, line) }
+    invariant every done, each in all.by_id {
+      _rest.has(done)
+        or every layer in each.layers { not asked.has(layer.line) or found.has(layer.line) }
+    }
+
+    invariant every done, _ in plan { all.by_id.has(done) and not _rest.has(done) }
+    invariant every line, reasons in stuck { asked.has(line) and not reasons.value.is_empty() }
+    invariant if stuck.is_empty() {
+      every done, each in all.by_id {
+        _rest.has(done)
+          or advice.takes_off_exactly(washes_for(plan, done), each.layers, asked, grid)
+      }
+    } else {
+      any _, each in all.by_id { is_hopeless(each.layers, asked, grid) }
+    }
+
     own = joint.layers.map(layer => layer.line).filter(line => asked.has(line))
     if own.is_empty() { continue }
 
     found.extend(own)
     Removal { washes, left } = advice.remove(joint.layers, asked, grid)
+    prove if left.any(layer => asked.has(layer.line)) {
+      is_hopeless(joint.layers, asked, grid)
+    } by {
+      hopeless(joint.layers, left, asked, grid)
+    }
+
     add_stuck(edit stuck, left, asked, grid)
     plan[id] = washes
   }
@@ -42,8 +87,19 @@ pub fn make(all: Joints, request: Request, grid: Table) -> Plan {
 
 // Files the reasons for each asked layer that's left on a joint under that layer's line.
 fn add_stuck(edit stuck: Map<Int, Reasons>, left: [Layer], asked: Set<Int>, grid: Table) {
+  proved require advice.is_stuck(left, asked, grid)
+  proved require every line, reasons in stuck { asked.has(line) and not reasons.value.is_empty() }
+  claim every line, reasons in stuck { asked.has(line) and not reasons.value.is_empty() }
+  claim stuck.is_empty()
+    == ((old stuck).is_empty() and not left.any(layer => asked.has(layer.line)))
+
   var by_resin = Map<Text, Reasons>()
-  for layer in left {
+  for at, layer in left {
+    invariant every _, reasons in by_resin { not reasons.value.is_empty() }
+    invariant every line, reasons in stuck { asked.has(line) and not reasons.value.is_empty() }
+    invariant stuck.is_empty()
+      == ((old stuck).is_empty() and not left[..at].any(each => asked.has(each.line)))
+
     if not asked.has(layer.line) { continue }
 
     stuck[layer.line] = by_resin.get_or_insert_by(
@@ -73,4 +129,29 @@ pub fn render(plan: Plan, all: Joints) -> Text {
   var text = "\n"
   for _, section in sections { text.add(section.text) }
   text
+}
+
+spec fn has_layer(all: Joints, line: Int) -> Bool {
+  any _, joint in all.by_id { joint.layers.any(layer => layer.line == line) }
+}
+
+spec fn washes_for(plan: Plan, id: JointId) -> [Wash] {
+  washes = plan.get(id) else return []
+  washes
+}
+
+spec fn is_hopeless(layers: [Layer], asked: Set<Int>, grid: Table) -> Bool {
+  every washes: List<Wash> { not advice.takes_off_exactly(washes, layers, asked, grid) }
+}
+
+proof fn hopeless(layers: [Layer], left: [Layer], asked: Set<Int>, grid: Table) {
+  require advice.is_stuck(left, asked, grid), every layer in left { layers.has(layer) }
+  require left.any(layer => asked.has(layer.line))
+  claim is_hopeless(layers, asked, grid)
+
+  prove every washes: List<Wash> { not advice.takes_off_exactly(washes, layers, asked, grid) } by {
+    if advice.takes_off_exactly(washes, layers, asked, grid) {
+      advice.stuck_for_good(washes, layers, left, asked, grid)
+    }
+  }
 }
