@@ -70,6 +70,19 @@ fn check_line(edit book: Logbook, line: [u8], grid: Table, source: Str) {
 }
 
 fn print_plan(book: Logbook, request: Request, grid: Table) -> u8 {
+  claim if succeeds {
+    result == if io.print_error called { 1 } else { 0 }
+  }
+
+  claim if io.with_stdout failed _ { fails }
+
+  // It prints the whole plan, or nothing at all.
+  claim if succeeds and result == 0 {
+    any plans.make returned plan { io.printed() == plans.render(plan, book.joints).bytes }
+  }
+
+  claim if succeeds and result == 1 { plans.make failed _ and io.with_stdout never called }
+
   plan = plans.make(book.joints, request, grid) catch e {
     for refusal in e.refusals {
       for reason in refusal.reasons.value {
@@ -99,6 +112,18 @@ fn run(options: Options) -> u8 {
     }
   }
 
+  claim if succeeds and options.remove is not none {
+    any read_log returned book {
+      book.has_errors()
+        or any print_plan(given, _, _) returned code { identical(given, book) and result == code }
+    }
+  }
+
+  // A log with errors gets no advice.
+  claim if options.safe or options.remove is not none {
+    every read_log returned book { not book.has_errors() or io.with_stdout never called }
+  }
+
   // A bad table, a log that's cut off by a read error, or a lost report is never passed over.
   claim if solubility.parse failed _ or io.Reader.each_line failed _ or io.with_stdout failed _ {
     fails
@@ -115,7 +140,8 @@ fn run(options: Options) -> u8 {
 
   if options.remove is some(list) { return print_plan(book, Request(list), grid) }
 
-  io.with_stdout(add => add(report.render(book, if options.safe { grid } else { none })))
+  text = if options.safe { report.render(book, grid) } else { report.render(book) }
+  io.with_stdout(add => add(text))
   if book.has_errors() { 1 } else { 0 }
 }
 
