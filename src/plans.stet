@@ -94,11 +94,8 @@ fn add_stuck(edit stuck: Map<Int, Reasons>, left: [Layer], asked: Set<Int>, grid
     == ((old stuck).is_empty() and not left.any(layer => asked.has(layer.line)))
 
   var by_resin = Map<Text, Reasons>()
-  for at, layer in left {
+  for layer in left {
     invariant every _, reasons in by_resin { not reasons.value.is_empty() }
-    invariant every line, reasons in stuck { asked.has(line) and not reasons.value.is_empty() }
-    invariant stuck.is_empty()
-      == ((old stuck).is_empty() and not left[..at].any(each => asked.has(each.line)))
 
     if not asked.has(layer.line) { continue }
 
