@@ -1,13 +1,15 @@
 # adhesive-log
 
 Checks a fossil preparation log. It reports the layers of resin on each joint, and rejects any step
-whose solvent would dissolve an earlier layer that the step doesn't declare.
+whose solvent would dissolve an earlier layer that the step doesn't declare. It can also advise on
+solvents before a step is taken.
 
     stet build
     tmp/main examples/table.txt examples/prep.txt
 
-The arguments are `TABLE [LOG]`, and without LOG it reads standard input. The example has one bad
-step, so it prints an error on standard error, and then the report on standard output:
+The arguments are `[--safe | --remove LINES] TABLE [LOG]`, and without LOG it reads standard input.
+The example has one bad step, so it prints an error on standard error, and then the report on
+standard output:
 
     examples/prep.txt:5: rejected: H-204, left femur: acetone would dissolve the Paraloid B-72 from line 3, which isn't declared
     Specimen H-204
@@ -19,9 +21,9 @@ step, so it prints an error on standard error, and then the report on standard o
 
     6 steps accepted, 1 rejected, 0 malformed
 
-It exits with 0 if every step was accepted, with 1 if any was rejected or malformed, and with 2 if
-the arguments or the table are wrong, or a file can't be read or the report written. If the report's
-reader quits early, as `head` does, it ends quietly with 141.
+It exits with 0 if every step was accepted, with 1 if any was rejected or malformed or there's no
+plan, and with 2 if the arguments or the table are wrong, or a file can't be read or the output
+written. If the output's reader quits early, as `head` does, it ends quietly with 141.
 
 ## The log
 Each line is one step:
@@ -81,6 +83,62 @@ one resin: `yes`, `no`, or `?` if nobody knows. A step that depends on a `?` is 
 In both files, a name with spaces goes in straight double quotes, capitals don't matter, and a `#`
 with a space after it starts a comment. NOTES.md has the finer points.
 
+## Advice
+Both options read the table and the log as usual, and change no file. Only one can be given. If any
+line of the log is rejected or malformed, the record may not match the specimen. So the errors are
+followed by `no advice: the log has errors`, nothing goes to standard output, and it exits with 1.
+
+The examples use examples/bench.txt:
+
+    H-204 "left femur" register
+    H-204 "left femur" apply shellac in ethanol
+    H-204 "left femur" apply "Paraloid B-72"
+    H-204 "left femur" apply epoxy
+    H-204 rib-3 register
+    H-204 rib-3 apply "Butvar B-98" in ethanol
+    H-204 rib-3 apply "Paraloid B-72" in acetone
+
+### Which solvents can a joint stand?
+`--safe` adds a line to each joint in the report, with the solvents whose answer is `no` for all of
+its layers, or else `no safe solvent`.
+
+    $ tmp/main --safe examples/table.txt examples/bench.txt
+    Specimen H-204
+      left femur: current consolidant epoxy
+        line 4: epoxy
+        line 3: Paraloid B-72
+        line 2: shellac in ethanol
+        safe solvents: water
+      rib-3: current consolidant Paraloid B-72
+        line 7: Paraloid B-72 in acetone
+        line 6: Butvar B-98 in ethanol
+        safe solvents: water
+
+    7 steps accepted, 0 rejected, 0 malformed
+
+### How do some layers come off, and the rest stay?
+`--remove LINES` names layers by their lines, with commas and no spaces between. In place of the
+report it prints a plan, as steps that can be added to the end of the log. The plan begins with an
+empty line, in case the log doesn't end with a line break.
+
+    $ tmp/main --remove 2,3,7 examples/table.txt examples/bench.txt
+
+    H-204 "left femur" wash with ethanol dissolving 2, 3
+    H-204 rib-3 wash with acetone dissolving 7
+
+A solvent is usable if it dissolves an asked layer and no other, and has no `?` for any layer that's
+still on the joint. So one wash can clear the way for another, and their order matters. Each takes the
+usable solvent that removes the most layers, and the first in the table on a tie.
+
+If any asked layer can't be taken off, there's no plan for any joint, and it exits with 1. Standard
+error explains each such line, as its joint would stand after all usable washes:
+
+    $ tmp/main --remove 3,4,9 examples/table.txt examples/bench.txt
+    no plan: line 3: the table doesn't say whether acetone dissolves the shellac from line 2
+    no plan: line 3: ethanol would also dissolve the shellac from line 2
+    no plan: line 4: no solvent in the table is known to dissolve epoxy
+    no plan: line 9: no joint has a layer from that line
+
 ## What's proved
 The proofs start from a line's words, and from the form in which names are compared. They end at the
 text that's printed and the exit code. They cover the runs that finish, for any table and any log.
@@ -104,13 +162,22 @@ text that's printed and the exit code. They cover the runs that finish, for any 
 - A line that gets an error is counted as rejected or malformed, and changes no joint.
 - No two layers share a line number, and on each joint the numbers rise from the bottom to the top.
 
+**Advice**
+- `--safe` lists a solvent for a joint exactly when a wash with it, declaring nothing, would be
+  accepted there. It lists them in the order and spelling of the table's heading.
+- The washes that are planned for each joint are accepted in turn, take off exactly the asked layers,
+  and leave every other. Writing them out as lines of the log is only tested.
+- A plan is refused only if an asked line has no layer, or no series of washes would do that. Then
+  nothing goes to standard output, at least one reason is printed, and the exit code is 1.
+- With either option, a log that has an error puts nothing on standard output, and exits with 1.
+
 **Output**
-- Each error is printed after the number of the line that caused it. If standard error can't be
-  written, the errors are lost, and only the report's counts and the exit code show them.
+- Each error in the log is printed after the number of the line that caused it. If standard error
+  can't be written, the errors are lost, and only the report's counts and the exit code show them.
 - The report that's printed has every joint under its specimen, with all of its remaining layers,
   newest first. The current consolidant is the layer with the highest line number.
 - Once the report has been printed, the exit code is 1 if any error was, and otherwise 0. A run
-  that stops at a bad table, a file that it can't read or a report that it can't write exits with 2,
+  that stops at a bad table, a file that it can't read or output that it can't write exits with 2,
   apart from the 141 above.
 
 ## What's only tested
@@ -122,14 +189,17 @@ text that's printed and the exit code. They cover the runs that finish, for any 
 - The wording of the other errors, the order of a step's errors, and the line number in a table's
   error.
 - Which spelling of a name is shown, and the order of the joints.
-- The arguments, and that the files they name are the ones that are read.
+- The text of a plan: that it has every wash, in order, with names that the log reads back as the
+  same. Also which usable solvent each wash takes, and which reasons are given when there's no plan.
+- The arguments, including the numbers in LINES, and that the files they name are the ones that are read.
 
 Besides examples, the whole command is compared with a separate plain model. Its generated tables
 have up to four rows and columns in any order, and its logs have fifteen kinds of malformed line,
 and are drawn with and without `register` steps. Both vary their quotes, capitals, accents, dashes,
 invisible characters, spacing, comments and line endings. Generated tables are also damaged, and
 have to be refused at the damaged line. Other tests go through all of Unicode's cased letters,
-dashes, quotation marks and invisible characters.
+dashes, quotation marks and invisible characters. Advice on generated logs is compared with the model
+too, and each plan is added to its log, which then has to lose just the asked layers.
 
-A log of 300,000 steps takes under a second. A step takes time in proportion to the layers on its
-own joint, so piling 10,000 on a single joint takes about as long.
+A log of 300,000 steps takes under a second, with advice or without. A step takes time in proportion
+to the layers on its own joint, so piling 10,000 on a single joint takes about as long.
