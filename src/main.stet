@@ -81,7 +81,7 @@ fn print_plan(book: Logbook, request: Request, grid: Table) -> u8 {
     any plans.make returned plan { io.printed() == plans.render(plan, book.joints).bytes }
   }
 
-  claim if succeeds and result == 1 { plans.make failed _ and io.with_stdout never called }
+  claim if succeeds and result == 1 { plans.make failed _ and io.printed() == "".bytes }
 
   plan = plans.make(book.joints, request, grid) catch e {
     for refusal in e.refusals {
@@ -121,7 +121,7 @@ fn run(options: Options) -> u8 {
 
   // A log with errors gets no advice.
   claim if options.safe or options.remove is not none {
-    every read_log returned book { not book.has_errors() or io.with_stdout never called }
+    every read_log returned book { not book.has_errors() or io.printed() == "".bytes }
   }
 
   // A bad table, a log that's cut off by a read error, or a lost report is never passed over.
