@@ -191,7 +191,8 @@ text that's printed and the exit code. They cover the runs that finish, for any 
 - Which spelling of a name is shown, and the order of the joints.
 - The text of a plan: that it has every wash, in order, with names that the log reads back as the
   same. Also which usable solvent each wash takes, and which reasons are given when there's no plan.
-- The arguments, including the numbers in LINES, and that the files they name are the ones that are read.
+- The arguments, including the numbers in LINES, and that the files they name are the ones that
+  are read.
 
 Besides examples, the whole command is compared with a separate plain model. Its generated tables
 have up to four rows and columns in any order, and its logs have fifteen kinds of malformed line,
