@@ -1,7 +1,10 @@
 # Notes
 
 ## Open questions
-There are none.
+- What should a resin's name declare if the joint has several layers of that resin? The ticket that
+  added names speaks only of "the joint's layer". If it covered them all, a preparator who meant a
+  surface coat would also lose a buried one, against rule 1. So for now the step is rejected, and has
+  to give the lines.
 
 ## Rules that must always hold
 1. No layer is ever dissolved unless the step declared that very layer, however deeply it's buried.
@@ -23,6 +26,10 @@ There are none.
 13. A solvent is listed as safe exactly when a wash with it, declaring nothing, would be accepted on
     that joint.
 14. A log with a rejected or malformed line gets no advice, and no file is ever changed.
+15. In a log that declares only by name, adding comments or blank lines never changes which steps are
+    accepted.
+16. A log that had no errors before layers could be declared by name gets the same report and the same
+    advice as it did then.
 
 ## Other rules
 - A step that names a substance missing from the table is rejected, even on a bare joint.
@@ -35,6 +42,12 @@ There are none.
 - Checking goes on after a bad line, and a step gets one error for each reason to reject it.
 - A rejected step applied no layer, so a later step that declares its line is rejected too.
 - Line numbers count blank lines and comments. Commas or spaces separate them, and repeats are harmless.
+- A name that fits several of the joint's layers declares none of them. The error lists their lines,
+  and each one that would dissolve also gets its error as an undeclared layer.
+- The error for a name that fits no layer, or several, comes last among a step's errors.
+- After `dissolving`, a word such as `-3`, `1,wax`, `wax,` or `"1, 2"` is a name, since it has more than
+  digits and commas. A resin that's called `72` has to be declared by its line.
+- Only a comment may follow a declared name, so even a comma on its own makes the line malformed.
 - A joint exists from its first accepted step. One without layers is reported with "no consolidant".
 - Only a comment may follow `register`. It counts as a step, but applies no layer, so its line can't
   be declared.
