@@ -23,7 +23,7 @@ pub type Joints {
   // The line numbers rise, so a joint's last layer is its newest.
   claim every _, joint in @by_id { lines_rise(joint.layers) }
 
-  // Nor do two joints share a line number, so a declaration can only mean one layer.
+  // Nor do two joints share a line number, so a declared line can only mean one layer.
   claim every id, joint in @by_id {
     every other_id, other in @by_id { id == other_id or share_no_line(joint.layers, other.layers) }
   }
@@ -72,7 +72,8 @@ pub fn Joints.record(edit self, line: Int, step: Step, grid: Table) -> List<Obje
   // Each layer that would dissolve undeclared is named.
   claim if step.solvent() is some(solvent) {
     every layer in before {
-      if grid.effect(solvent, layer.resin) == :dissolves and not step.declared.has(layer.line) {
+      if grid.effect(solvent, layer.resin) == :dissolves
+          and not rules.declares(step, layer, before) {
         result.has(:undeclared(solvent, layer))
       }
     }
@@ -91,7 +92,7 @@ pub fn Joints.record(edit self, line: Int, step: Step, grid: Table) -> List<Obje
 
   // No layer is lost without being declared.
   claim every layer in before {
-    @layers(id_of(step)).has(layer) or step.declared.has(layer.line)
+    @layers(id_of(step)).has(layer) or rules.declares(step, layer, before)
   }
 
   // No layer stays on record after meeting a solvent that isn't known to spare it.
@@ -109,8 +110,8 @@ pub fn Joints.record(edit self, line: Int, step: Step, grid: Table) -> List<Obje
   bare = Joint { specimen: step.specimen, name: step.joint, first_line: line, layers: [] }
   edit joint = @by_id.get_or_insert(id, bare)
 
-  // In a valid step, the layers that are declared are exactly those that dissolve.
-  joint.layers.retain(layer => not step.declared.has(layer.line))
+  // In a valid step, the layers that fit the declaration are exactly those that dissolve.
+  joint.layers.retain(layer => not layer.fits(step.declared))
   if step.action is :apply(resin, carrier) { joint.layers.push(Layer { line, resin, carrier }) }
   if step.action is :register { @has_registered = true }
 
@@ -138,7 +139,7 @@ pub spec fn Joints.accepts(self, step: Step, grid: Table) -> Bool {
 // changes no other joint. Its joint then exists, and is still known by its first accepted step.
 pub spec fn Joints.is_after_step(self, earlier: Joints, line: Int, step: Step) -> Bool {
   id = id_of(step)
-  kept = earlier.layers(id).filter(layer => not step.declared.has(layer.line))
+  kept = earlier.layers(id).filter(layer => not rules.declares(step, layer, earlier.layers(id)))
   @layers(id) == kept + added(line, step)
     and @has_registered == (earlier.has_registered or step.action is :register)
     and @by_id.get(id) is some(joint)

@@ -54,8 +54,10 @@ pub fn Logbook.read_line(edit self, line: [u8], grid: Table) -> List<Text> {
 
   // Each layer that would dissolve undeclared gets an error that names its line.
   claim if steps.parse(line) returns some(step) and step.solvent() is some(solvent) {
-    every layer in (old @joints).layers(joints.id_of(step)) {
-      if grid.effect(solvent, layer.resin) == :dissolves and not step.declared.has(layer.line) {
+    layers = (old @joints).layers(joints.id_of(step))
+    every layer in layers {
+      if grid.effect(solvent, layer.resin) == :dissolves
+          and not rules.declares(step, layer, layers) {
         result.has(undeclared_error(step, solvent, layer))
       }
     }
@@ -101,7 +103,7 @@ pub fn Logbook.read_line(edit self, line: [u8], grid: Table) -> List<Text> {
 spec fn dissolves_on_purpose(step: Step, joint: Joint, layer: Layer, grid: Table) -> Bool {
   step.specimen.key == joint.specimen.key
     and step.joint.key == joint.name.key
-    and step.declared.has(layer.line)
+    and rules.declares(step, layer, joint.layers)
     and step.solvent() is some(solvent)
     and grid.effect(solvent, layer.resin) == :dissolves
 }
@@ -123,5 +125,9 @@ fn explain(objection: Objection) -> Text {
       "the table doesn't say whether {solvent} dissolves {layer.mention()}"
     :not_dissolved(layer) => "{layer.mention()} is declared, but this step wouldn't dissolve it"
     :no_such_layer(line) => "line {line} is declared, but the joint has no layer from that line"
+    :no_such_resin(resin) => "{resin} is declared, but the joint has no layer of that resin"
+    :ambiguous_resin(resin, lines) =>
+      "{resin} is declared, but the joint has more than one layer of "
+        + "that resin, so declare them by their lines: {lines.map(line => "{line}").join(", ")}"
   }
 }

@@ -135,3 +135,18 @@ test "a rejected or malformed register neither starts the checking nor ends it" 
   expect book.errors(each("T-1 jaw register", "T-1 rib register dissolving 1")).size == 1
   expect book.errors("T-1 rib apply epoxy").is_empty() == (first != "register")
 }
+
+test "a name is refused while its resin has two layers, and works again once it has one" {
+  var book = Logbook.new()
+  for resin in ["B-72", "epoxy", "B-72"] { expect book.errors("T-1 jaw apply {resin}").is_empty() }
+  expect book.errors("T-1 jaw wash with acetone dissolving b-72") == [
+    "rejected: T-1, jaw: acetone would dissolve the B-72 from line 1, which isn't declared",
+    "rejected: T-1, jaw: acetone would dissolve the B-72 from line 3, which isn't declared",
+    "rejected: T-1, jaw: b-72 is declared, but the joint has more than one layer of that resin, "
+      + "so declare them by their lines: 1, 3",
+  ]
+  expect book.errors("T-1 jaw apply B-72 in acetone dissolving 1, 3").is_empty()
+  expect book.errors("T-1 jaw wash with acetone dissolving b-72").is_empty()
+  expect book.errors("T-1 jaw wash with acetone dissolving b-72")
+    == ["rejected: T-1, jaw: b-72 is declared, but the joint has no layer of that resin"]
+}

@@ -150,8 +150,14 @@ fn Model.spoil_step(edit self, line: Int, place: Place, work: Work, mistake: Mis
     :no_verb => words.remove(2)
     :no_keyword => if work is :wash(_) { words[3] = "in" } else { words.insert(4, "with") }
     :bad_declaration => {
-      if lost.is_empty() { words.push("dissolving") }
-      words.push(@pen.pick(["0", "-1", "+1", "1.5", "1;2", "all", "99999999999999999999"]))
+      // On its own, a word with more than digits would be a name.
+      word = @pen.pick(["0", "-1", "+1", "1.5", "1;2", "all", "99999999999999999999"])
+      if lost.is_empty() {
+        words.push("dissolving")
+        if not word.bytes.all(byte => byte.is_digit()) { words.push("1") }
+      }
+
+      words.push(word)
     }
   }
 

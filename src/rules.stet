@@ -1,12 +1,20 @@
 // Decides whether a step may be taken on a joint, given the layers that are on it.
 import ./names { Name }
 import ./solubility { Table }
-import ./steps { Step }
+import ./steps { Declaration, Step }
 
 // A resin on a joint. It's known by the line that applied it.
 pub data Layer { line: Int, resin: Name, carrier: Name? }
 
 pub fn Layer.mention(self) -> Text { "the {@resin} from line {@line}" }
+
+// Whether the declaration gives this layer's line or its resin. A name may fit several layers.
+pub fn Layer.fits(self, declared: Declaration) -> Bool {
+  match declared {
+    :by_lines(lines) => lines.has(@line)
+    :by_name(resin) => @resin.key == resin.key
+  }
+}
 
 pub type Objection =
   | already_exists(Name, first_line: Int)  // The step registers a joint that isn't new.
@@ -15,15 +23,33 @@ pub type Objection =
   | unknown_solvent(Name)
   | undeclared(solvent: Name, Layer)
   | unknown_effect(solvent: Name, Layer)
-  | not_dissolved(Layer)      // The step declares a layer that it would leave in place.
+  | not_dissolved(Layer)  // The step declares a layer that it would leave in place.
   | no_such_layer(line: Int)  // The step declares a layer that isn't on the joint.
+  | no_such_resin(Name)  // The step declares a resin that isn't on the joint.
+  | ambiguous_resin(Name, lines: List<Int>)  // The step declares a resin that has several layers.
+
+// Whether the step declares this very layer, of those on its joint. A name does so only for the
+// sole layer of its resin, or declaring a surface coat would also cover a buried one.
+pub spec fn declares(step: Step, layer: Layer, layers: [Layer]) -> Bool {
+  match step.declared {
+    :by_lines(lines) => lines.has(layer.line)
+    :by_name(resin) => layer.resin.key == resin.key and has_just_one(resin, layers)
+  }
+}
+
+spec fn has_just_one(resin: Name, layers: [Layer]) -> Bool {
+  layers.count(layer => layer.resin.key == resin.key) == 1
+}
 
 // The rule for layers: the table has every substance that the step names, the step declares only
 // layers that are there, and its solvent is known to dissolve those and to spare all the others.
 pub spec fn is_valid(step: Step, layers: [Layer], grid: Table) -> Bool {
   is_in_table(step, grid)
-    and (every line in step.declared { layers.any(layer => layer.line == line) })
-    and (every layer in layers { is_as_declared(step, layer, grid) })
+    and match step.declared {
+      :by_lines(lines) => every line in lines { layers.any(layer => layer.line == line) }
+      :by_name(resin) => has_just_one(resin, layers)
+    }
+    and (every layer in layers { is_as_declared(step, layer, layers, grid) })
 }
 
 pub spec fn is_in_table(step: Step, grid: Table) -> Bool {
@@ -35,8 +61,8 @@ pub spec fn is_in_table(step: Step, grid: Table) -> Bool {
   }
 }
 
-spec fn is_as_declared(step: Step, layer: Layer, grid: Table) -> Bool {
-  is_declared = step.declared.has(layer.line)
+spec fn is_as_declared(step: Step, layer: Layer, layers: [Layer], grid: Table) -> Bool {
+  is_declared = declares(step, layer, layers)
   match step.action {
     :register | :apply(_, none) => not is_declared
     :apply(_, some(solvent)) | :wash(solvent) => grid.effect(solvent, layer.resin)
@@ -51,22 +77,39 @@ pub fn objections(step: Step, layers: [Layer], grid: Table) -> List<Objection> {
   // Each layer that would dissolve undeclared is named, whatever else is wrong with the step.
   claim if step.solvent() is some(solvent) {
     every layer in layers {
-      if grid.effect(solvent, layer.resin) == :dissolves and not step.declared.has(layer.line) {
+      if grid.effect(solvent, layer.resin) == :dissolves and not declares(step, layer, layers) {
         result.has(:undeclared(solvent, layer))
       }
     }
   }
 
+  // A name that doesn't single out a layer declares none.
+  name_objection = objection_to_name(step.declared, layers)
   var found = missing_substances(step, grid)
   for layer in layers {
-    if objection_over(layer, step, grid) is some(objection) { found.push(objection) }
+    is_declared = name_objection is none and layer.fits(step.declared)
+    if objection_over(layer, is_declared, step, grid) is some(objection) { found.push(objection) }
   }
 
-  for line in step.declared {
-    if not layers.any(layer => layer.line == line) { found.push(:no_such_layer(line)) }
+  if step.declared is :by_lines(lines) {
+    for line in lines {
+      if not layers.any(layer => layer.line == line) { found.push(:no_such_layer(line)) }
+    }
   }
+
+  if name_objection is some(objection) { found.push(objection) }
 
   found
+}
+
+fn objection_to_name(declared: Declaration, layers: [Layer]) -> Objection? {
+  :by_name(resin) = declared else return none
+  fitting = layers.filter(layer => layer.fits(declared))
+  match fitting.size {
+    0 => :no_such_resin(resin)
+    1 => none
+    else => :ambiguous_resin(resin, fitting.map(layer => layer.line))
+  }
 }
 
 fn missing_substances(step: Step, grid: Table) -> List<Objection> {
@@ -82,8 +125,7 @@ fn missing_substances(step: Step, grid: Table) -> List<Objection> {
   missing
 }
 
-fn objection_over(layer: Layer, step: Step, grid: Table) -> Objection? {
-  is_declared = step.declared.has(layer.line)
+fn objection_over(layer: Layer, is_declared: Bool, step: Step, grid: Table) -> Objection? {
   solvent = step.solvent() else return if is_declared { :not_dissolved(layer) } else { none }
   match grid.effect(solvent, layer.resin) {
     :dissolves => if is_declared { none } else { :undeclared(solvent, layer) }

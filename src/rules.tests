@@ -50,3 +50,25 @@ test "a declaration has to be true" {
     == [:not_dissolved(layers[0])]
   expect against("wash with acetone dissolving 1, 2", layers) == [:no_such_layer(2)]
 }
+
+test "a name is checked as its layer's line would be, at any depth" {
+  action = each("wash with acetone", "wash with ethanol", "apply epoxy", "apply PVAc in toluene")
+  layers = [layer(1, "shellac"), layer(2, "B-72"), layer(3, "epoxy")]
+  named = layers[each(0..3)]
+  expect against("{action} dissolving {named.resin.spelling.upper_ascii()}", layers)
+    == against("{action} dissolving {named.line}", layers)
+}
+
+test "a name never means the step's own layer, and needn't be in the table to be refused" {
+  name = each("B-72", "PVAc")
+  expect against("apply B-72 in acetone dissolving {name}", [layer(1, "epoxy")])
+    == [:no_such_resin(Name(name))]
+}
+
+test "a name that fits a surface coat and a buried one declares neither" {
+  layers = [layer(1, "B-72"), layer(2, "epoxy"), layer(3, "b-72")]
+  ambiguous = Objection.ambiguous_resin(Name("B-72"), [1, 3])
+  expect against("wash with acetone dissolving B-72", layers)
+    == [:undeclared(Name("acetone"), layers[0]), :undeclared(Name("acetone"), layers[2]), ambiguous]
+  expect against(each("wash with water", "apply epoxy") + " dissolving B-72", layers) == [ambiguous]
+}

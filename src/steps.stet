@@ -1,21 +1,20 @@
 // The grammar of the log, which has one step on a line:
 //
 //     SPECIMEN JOINT register
-//     SPECIMEN JOINT apply RESIN [in SOLVENT] [dissolving LINE, ...]
-//     SPECIMEN JOINT wash with SOLVENT [dissolving LINE, ...]
+//     SPECIMEN JOINT apply RESIN [in SOLVENT] [dissolving LINE, ... | dissolving RESIN]
+//     SPECIMEN JOINT wash with SOLVENT [dissolving LINE, ... | dissolving RESIN]
 import ./names { Name }
 import ./words { Malformed }
 
-pub data Step {
-  specimen: Name,
-  joint: Name,
-  action: Action,
-  // The layers that it means to dissolve, by the lines that applied them. A resin's name wouldn't
-  // do, since declaring a surface coat would then also cover a buried layer of the same resin.
-  declared: Set<Int>,
-}
+pub data Step { specimen: Name, joint: Name, action: Action, declared: Declaration }
 
 pub type Action = register | apply(resin: Name, carrier: Name?) | wash(solvent: Name)
+
+// The layers that a step means to dissolve: any number by the lines that applied them, or one by
+// its resin. A step that declares nothing has no lines.
+pub type Declaration = by_lines(Set<Int>) | by_name(resin: Name)
+
+pub spec fn Declaration.is_empty(self) -> Bool { self is :by_lines(lines) and lines.is_empty() }
 
 pub fn Step.solvent(self) -> Name? {
   match @action {
@@ -44,7 +43,7 @@ pub fn parse(line: [u8]) -> Step? {
     fail cursor.expected("the end of the step")
   }
 
-  Step { specimen, joint, action, declared: cursor.declarations() }
+  Step { specimen, joint, action, declared: cursor.declaration() }
 }
 
 // The words of a line that haven't been read yet.
@@ -64,14 +63,27 @@ fn Cursor.action(edit self) -> Action {
   :wash(@name("a solvent"))
 }
 
-// Reads to the end of the line. Commas and spaces both separate the numbers.
-fn Cursor.declarations(edit self) -> Set<Int> {
+// Reads to the end of the line.
+fn Cursor.declaration(edit self) -> Declaration {
   claim if succeeds { declares(old @rest, result) }
 
-  var lines = Set<Int>()
-  if @rest.is_empty() { return lines }
+  if @rest.is_empty() { return :by_lines(Set()) }
   if not @skip("dissolving") { fail @expected("the end of the step") }
 
+  is_name = @rest.first() is some(word) and word.bytes.any(byte => byte is not '0'..='9' | ',')
+  if not is_name { return :by_lines(@line_numbers()) }
+
+  resin = @name("a resin")
+  if not @rest.is_empty() { fail @expected("the end of the step") }
+
+  :by_name(resin)
+}
+
+// The rest of the line, where commas and spaces both separate the numbers.
+fn Cursor.line_numbers(self) -> Set<Int> {
+  claim if succeeds { are_numbers_of(@rest, result) }
+
+  var lines = Set<Int>()
   for at, word in @rest {
     invariant every done in @rest[..at] { is_all_in(done.parts(','), lines) }
 
@@ -154,13 +166,22 @@ spec fn is_keyword_at(written: [Text], at: Int, keyword: Str) -> Bool {
   0 <= at < written.size and written[at].equals_no_case_ascii(keyword)
 }
 
-// Whether the words at the end of a step declare these lines, and no others.
-spec fn declares(ending: [Text], lines: Set<Int>) -> Bool {
-  if ending.is_empty() { return lines.is_empty() }
-  is_keyword_at(ending, 0, "dissolving")
-    and (every word in ending[1..] { is_all_in(word.parts(','), lines) })
+// Whether the words at the end of a step declare this, and nothing else. A name stands alone, and a
+// word that has only digits and commas is never one.
+spec fn declares(ending: [Text], declared: Declaration) -> Bool {
+  if ending.is_empty() { return declared.is_empty() }
+  is_keyword_at(ending, 0, "dissolving") and match declared {
+    :by_lines(lines) => are_numbers_of(ending[1..], lines)
+    :by_name(resin) => ending.size == 2
+      and is_name_at(ending, 1, resin)
+      and not every byte in ending[1].bytes { byte.is_digit() or byte == ',' }
+  }
+}
+
+spec fn are_numbers_of(written: [Text], lines: Set<Int>) -> Bool {
+  (every word in written { is_all_in(word.parts(','), lines) })
     and (every line in lines {
-      any word in ending[1..] { has_number(word.parts(','), line) }
+      any word in written { has_number(word.parts(','), line) }
     })
 }
 

@@ -1,5 +1,5 @@
 fn on_jaw(action: Action, declared: [Int] = []) -> Step {
-  Step { specimen: Name("T-1"), joint: Name("jaw"), action, declared: Set.of(declared) }
+  Step { specimen: Name("T-1"), joint: Name("jaw"), action, declared: :by_lines(Set.of(declared)) }
 }
 
 fn reason(line: Str) -> Text {
@@ -57,8 +57,34 @@ test "no word is ignored, since it could be a solvent" {
     == "expected the end of the step, but found 'and'"
 }
 
-test "a layer is declared by a line number" {
+test "only line numbers may follow a line number" {
   word = each("B-72", "0", "-3", "3.5", "in", "99999999999999999999")
   expect reason("T-1 jaw apply B-72 dissolving 1 {word}")
     == "expected the line number of a layer, but found '{word}'"
+}
+
+test "a word with more than digits and commas declares a resin" {
+  action = each("wash with water", "apply epoxy", "apply B-72 in acetone")
+  name = each("shellac", "B-72", "dissolving", "-3", "+1", "3.5", "1;2", "1,wax", "wax,", "٣")
+  expect parse("T-1 jaw {action} dissolving {name} # old")?.declared == :by_name(Name(name))
+}
+
+test "quotes keep a name's spaces, and don't make a name of digits and commas" {
+  name = each("Paraloid B-72", "1, 2")
+  expect parse("T-1 jaw apply epoxy dissolving \"{name}\"")?.declared == :by_name(Name(name))
+  expect parse("T-1 jaw apply epoxy dissolving {each("\"1,2\"", "\"\" 1 2", ", \"1\" 02,")}")
+    == on_jaw(:apply(Name("epoxy"), none), [1, 2])
+
+  number = each("0", "99999999999999999999")
+  expect reason("T-1 jaw apply epoxy dissolving \"{number}\"")
+    == "expected the line number of a layer, but found '{number}'"
+}
+
+test "a declared name stands alone, and isn't blank" {
+  word = each("wax", "shellac", "2", ",")
+  expect reason("T-1 jaw wash with water dissolving shellac {word}")
+    == "expected the end of the step, but found '{word}'"
+  expect reason("T-1 jaw wash with water dissolving {each("1", "1,", ",")} shellac")
+    == "expected the line number of a layer, but found 'shellac'"
+  expect reason("T-1 jaw wash with water dissolving \" \"") == "a name is blank"
 }

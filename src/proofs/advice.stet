@@ -44,7 +44,8 @@ pub proof fn the_log_agrees(
 ) {
   require all.by_id.has(joints.id_of(step))
   require step.action == :wash(wash.solvent)
-  require every each: Int { step.declared.has(each) == wash.lines.has(each) }
+  require step.declared is :by_lines(lines)
+    and every each: Int { lines.has(each) == wash.lines.has(each) }
   claim all.accepts(step, grid) == is_accepted(wash, all.layers(joints.id_of(step)), grid)
   claim if later.is_after_step(all, line, step) {
     later.layers(joints.id_of(step)) == after([wash], all.layers(joints.id_of(step)))
