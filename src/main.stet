@@ -14,8 +14,11 @@ import ./solubility { BadTable, Table }
 //
 // A line of the log is one of these, where LINE is the line that applied a layer:
 //   SPECIMEN JOINT register
-//   SPECIMEN JOINT apply RESIN [in SOLVENT] [dissolving LINE, ...]
-//   SPECIMEN JOINT wash with SOLVENT [dissolving LINE, ...]
+//   SPECIMEN JOINT apply RESIN [in SOLVENT] [dissolving LINE, ... | dissolving RESIN]
+//   SPECIMEN JOINT wash with SOLVENT [dissolving LINE, ... | dissolving RESIN]
+//
+// "dissolving RESIN" declares the joint's one layer of that resin, as in "dissolving shellac".
+// To dissolve several layers, even of one resin, give their lines.
 //
 // The table has the heading "resin SOLVENT ...", and then a row for each resin,
 // with yes, no or ? for whether each solvent dissolves it.

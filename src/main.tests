@@ -82,7 +82,7 @@ test "the help gives the grammar and the options" with scenarios {
   with_tool(() => {
     help = run_command("--help").stdout
     expect help.contains("SPECIMEN JOINT wash with SOLVENT")
-    expect help.contains("SPECIMEN JOINT register")
+    expect help.contains("SPECIMEN JOINT register") and help.contains("dissolving RESIN")
     expect help.contains("--safe") and help.contains("--remove LINES")
   })
 }
@@ -305,8 +305,8 @@ const bench_table = """
 
   """
 
-// Asks about the log as a file and as standard input. Errors are expected under the file's name.
-fn expect_advice(option: Str, log: Str, expected: CommandResult) {
+// Gives the log as a file and as standard input. Errors are expected under the file's name.
+fn expect_at_bench(option: Str, log: Str, expected: CommandResult) {
   with_tool(() => {
     write_file("table.txt", bench_table)
     write_file("log.txt", log)
@@ -326,7 +326,7 @@ test "--safe adds a line to each joint" with scenarios {
     H-2 skull register
 
     """
-  expect_advice("--safe", log, CommandResult {
+  expect_at_bench("--safe", log, CommandResult {
     stdout: """
       Specimen H-1
         jaw: current consolidant epoxy
@@ -358,7 +358,7 @@ test "a log with a rejected or a malformed line gets no advice" with scenarios {
     ),
     ("H-1 jaw apply", "malformed: expected a resin, but the line ends"),
   )
-  expect_advice(
+  expect_at_bench(
     option,
     "H-1 jaw register\n{line}\n{each("", "H-1 jaw apply wax\n")}",
     CommandResult { exit_code: 1, stderr: "log.txt:2: {error}\nno advice: the log has errors\n" },
@@ -374,7 +374,7 @@ test "--remove prints washes, of which one may clear the way for another" with s
     h-204 "Left Femur" apply "hide glue" in water
 
     """
-  expect_advice("--remove 3,2,5", log, CommandResult {
+  expect_at_bench("--remove 3,2,5", log, CommandResult {
     stdout: """
 
       H-204 "left femur" wash with water dissolving 5
@@ -394,7 +394,7 @@ test "a plan follows the report's order, and quotes only what the log needs" wit
     "#12" jaw apply "Paraloid B-72" in acetone
     "#12" tooth apply wax  # for the mould
     """
-  expect_advice("--remove 6,2,5,3,4,2,7", log, CommandResult {
+  expect_at_bench("--remove 6,2,5,3,4,2,7", log, CommandResult {
     stdout: """
 
       "#12" jaw wash with acetone dissolving 6
@@ -414,7 +414,7 @@ test "one layer that can't be taken off means no plan for any joint" with scenar
     H-1 rib apply wax
 
     """
-  expect_advice("--remove 1,3", log, CommandResult {
+  expect_at_bench("--remove 1,3", log, CommandResult {
     exit_code: 1,
     stderr: "no plan: line 1: ethanol would also dissolve the Paraloid B-72 from line 2\n",
   })
@@ -422,7 +422,7 @@ test "one layer that can't be taken off means no plan for any joint" with scenar
 
 test "each solvent that dissolves an asked layer gets its own reasons" with scenarios {
   log = "H-1 jaw apply shellac in ethanol\nH-1 jaw apply \"Paraloid B-72\"\n"
-  expect_advice("--remove 2", log, CommandResult {
+  expect_at_bench("--remove 2", log, CommandResult {
     exit_code: 1,
     stderr: """
       no plan: line 2: the table doesn't say whether acetone dissolves the shellac from line 1
@@ -433,7 +433,7 @@ test "each solvent that dissolves an asked layer gets its own reasons" with scen
 }
 
 test "there's no plan for a resin that nothing dissolves" with scenarios {
-  expect_advice("--remove 2", "H-1 jaw register\nH-1 jaw apply epoxy\n", CommandResult {
+  expect_at_bench("--remove 2", "H-1 jaw register\nH-1 jaw apply epoxy\n", CommandResult {
     exit_code: 1,
     stderr: "no plan: line 2: no solvent in the table is known to dissolve epoxy\n",
   })
@@ -445,7 +445,7 @@ test "there's no plan for a layer that's already gone" with scenarios {
     H-1 jaw apply "Butvar B-98" in ethanol dissolving 1
 
     """
-  expect_advice("--remove 1", log, CommandResult {
+  expect_at_bench("--remove 1", log, CommandResult {
     exit_code: 1,
     stderr: "no plan: line 1: no joint has a layer from that line\n",
   })
@@ -468,6 +468,149 @@ test "both options, a repeated one or a bad list exits with 2, before the log is
     actual = run_command("table {options}", input: "T-1 jaw\n")
     expect actual.exit_code == 2 and actual.stdout == ""
     expect actual.stderr.contains("--remove") and not actual.stderr.contains("malformed")
+  })
+}
+
+test "a name declares a buried layer, on the step's own joint" with scenarios {
+  log = """
+    # Field jacket 12
+    H-1 jaw apply shellac in ethanol
+    H-1 jaw apply epoxy
+    H-1 rib apply shellac in ethanol
+    H-1 jaw wash with ethanol dissolving SHELLAC  # old repair
+
+    """
+  expect_at_bench("", log, CommandResult {
+    stdout: """
+      Specimen H-1
+        jaw: current consolidant epoxy
+          line 3: epoxy
+        rib: current consolidant shellac
+          line 4: shellac in ethanol
+
+      4 steps accepted, 0 rejected, 0 malformed
+
+      """,
+  })
+}
+
+test "a coat can be renewed again and again by its own name" with scenarios {
+  log = """
+    H-1 jaw register
+    H-1 jaw apply "Paraloid B-72" in acetone
+    H-1 jaw apply "Paraloid B-72" in acetone dissolving "Paraloid B-72"
+
+    H-1 jaw apply "Paraloid B-72" in acetone dissolving "paraloid b-72"
+
+    """
+  expect_at_bench("", log, CommandResult {
+    stdout: """
+      Specimen H-1
+        jaw: current consolidant Paraloid B-72
+          line 5: Paraloid B-72 in acetone
+
+      4 steps accepted, 0 rejected, 0 malformed
+
+      """,
+  })
+}
+
+test "a name is refused if the joint has no layer of that resin" with scenarios {
+  log = """
+    H-1 rib apply shellac in ethanol
+    H-1 jaw apply epoxy
+    H-1 jaw wash with ethanol dissolving shellac
+    H-1 jaw apply wax in "White Spirit" dissolving wax
+    H-1 jaw wash with water dissolving Glyptal
+
+    """
+  expect_at_bench("", log, CommandResult {
+    exit_code: 1,
+    stderr: """
+      log.txt:3: rejected: H-1, jaw: shellac is declared, but the joint has no layer of that resin
+      log.txt:4: rejected: H-1, jaw: wax is declared, but the joint has no layer of that resin
+      log.txt:5: rejected: H-1, jaw: Glyptal is declared, but the joint has no layer of that resin
+
+      """,
+    stdout: """
+      Specimen H-1
+        rib: current consolidant shellac
+          line 1: shellac in ethanol
+        jaw: current consolidant epoxy
+          line 2: epoxy
+
+      2 steps accepted, 3 rejected, 0 malformed
+
+      """,
+  })
+}
+
+test "a name gets the same errors as its layer's line" with scenarios {
+  declared = each("shellac", "1")
+  log = """
+    H-1 jaw apply shellac in ethanol
+    H-1 jaw wash with water dissolving {declared}
+    H-1 jaw wash with acetone dissolving {declared}
+    H-1 jaw apply epoxy dissolving {declared}
+
+    """
+  expect_at_bench("", log, CommandResult {
+    exit_code: 1,
+    stderr: """
+      log.txt:2: rejected: H-1, jaw: the shellac from line 1 is declared, but this step wouldn't dissolve it
+      log.txt:3: rejected: H-1, jaw: the table doesn't say whether acetone dissolves the shellac from line 1
+      log.txt:4: rejected: H-1, jaw: the shellac from line 1 is declared, but this step wouldn't dissolve it
+
+      """,
+    stdout: """
+      Specimen H-1
+        jaw: current consolidant shellac
+          line 1: shellac in ethanol
+
+      1 step accepted, 3 rejected, 0 malformed
+
+      """,
+  })
+}
+
+test "a name has to stand alone, and digits in quotes are still lines" with scenarios {
+  log = """
+    H-1 jaw apply shellac in ethanol
+    H-1 jaw apply "Butvar B-98"
+    H-1 jaw wash with ethanol dissolving shellac "Butvar B-98"
+    H-1 jaw wash with ethanol dissolving shellac 2
+    H-1 jaw wash with ethanol dissolving 1, "Butvar B-98"
+    H-1 jaw wash with ethanol dissolving 0
+    H-1 jaw wash with ethanol dissolving "1,2"
+
+    """
+  expect_at_bench("", log, CommandResult {
+    exit_code: 1,
+    stderr: """
+      log.txt:3: malformed: expected the end of the step, but found 'Butvar B-98'
+      log.txt:4: malformed: expected the end of the step, but found '2'
+      log.txt:5: malformed: expected the line number of a layer, but found 'Butvar B-98'
+      log.txt:6: malformed: expected the line number of a layer, but found '0'
+
+      """,
+    stdout: "Specimen H-1\n  jaw: no consolidant\n\n3 steps accepted, 0 rejected, 4 malformed\n",
+  })
+}
+
+test "a plan declares by lines, though its log declares by name" with scenarios {
+  log = """
+    H-1 jaw apply "hide glue" in water
+    H-1 jaw apply wax
+    H-1 jaw apply "Butvar B-98" in water dissolving "hide glue"
+
+    """
+  expect_at_bench("--remove 2,3", log, CommandResult {
+    stdout: """
+
+      H-1 jaw wash with ethanol dissolving 3
+      H-1 jaw wash with "White Spirit" dissolving 2
+
+      """,
   })
 }
 
