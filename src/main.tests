@@ -1,7 +1,7 @@
 // These tests run the real main on a simulated machine.
 import server/scenarios { CommandResult, run_command, write_file }
 import ./charts { Answers, Chart, Damage }
-import ./model { Coats, Entry, Model, Registrations }
+import ./model { Coats, Entry, Model, NamedStep, Registrations }
 import ./pen { Pen }
 import ./samples
 
@@ -614,6 +614,10 @@ test "a plan declares by lines, though its log declares by name" with scenarios 
   })
 }
 
+fn lines_with_errors(run: CommandResult) -> Set<Int> {
+  Set.of(run.stderr.lines().filter_map(error => error.split(':').get(1)?.to_int()))
+}
+
 fn expect_match(take expected: Model) {
   with_tool(() => {
     write_file("table", expected.table_file())
@@ -622,12 +626,13 @@ fn expect_match(take expected: Model) {
     expect actual.exit_code == if expected.bad_lines.is_empty() { 0 } else { 1 }
 
     errors = actual.stderr.lines()
-    expect Set.of(errors.filter_map(error => error.split(':').get(1)?.to_int()))
-      == expected.bad_lines
+    expect lines_with_errors(actual) == expected.bad_lines
     expect errors.filter(error => error.ends_with("isn't declared")).join("\n")
       == expected.undeclared_errors.join("\n")
     expect errors.filter(error => error.contains(": this joint ")).join("\n")
       == expected.joint_errors.join("\n")
+    expect errors.filter(error => error.contains(" of that resin")).join("\n")
+      == expected.name_errors.join("\n")
   })
 }
 
@@ -642,6 +647,27 @@ test "matches the model when joints are registered" (
   seed: u64,
 ) with scenarios {
   expect_match(Model(answers, entries, registrations, seed))
+}
+
+test "a log that declares by name matches the model, and comments don't change what's accepted" (
+  answers: Answers,
+  coats: Coats,
+  named: List<NamedStep>,
+  seed: u64,
+) with scenarios {
+  entries = model.coat_entries(coats) + named.map(step => Entry.named(step))
+  var expected = Model(answers, entries, [], seed)
+  expect_match(expected)
+
+  (padded, numbers) = expected.padded_log_file()
+  with_tool(() => {
+    write_file("table", expected.table_file())
+    before = run_command("table", input: expected.log_file())
+    after = run_command("table", input: padded)
+    expect lines_with_errors(after)
+      == Set.of(lines_with_errors(before).map(line => numbers[line - 1]))
+    expect after.stdout.lines().last() == before.stdout.lines().last()
+  })
 }
 
 // The lines of the layers in a report.

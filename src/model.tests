@@ -20,9 +20,17 @@ type OneOfTwo = Int where 0 <= it <= 1
 data Place { specimen: OneOfTwo, joint: OneOfTwo }
 
 // How a step's line is spoiled. Had it been read all the same, it would usually have been valid.
-type Mistake = blot(Blot) | cut_short | no_verb | no_keyword | bad_declaration
+type Mistake = blot(Blot) | cut_short | no_verb | no_keyword | bad_declaration | name_not_alone
 
-pub type Entry = step(Place, Work, Slip?) | spoiled(Place, Work, Mistake) | comment
+// A step that declares by name, if at all. Without a resin here, it names that of the oldest layer
+// that it dissolves.
+pub data NamedStep { place: Place, work: Work, resin: Substance? }
+
+pub type Entry =
+  | step(Place, Work, Slip?)
+  | named(NamedStep)
+  | spoiled(Place, Work, Mistake)
+  | comment
 
 // A line that registers a joint. It goes in after so many entries, counting round them as needed.
 data Registration { after: u8, place: Place, flaw: Flaw? }
@@ -57,6 +65,7 @@ pub type Model {
   pub readonly bad_lines: Set<Int> = Set(),
   pub readonly undeclared_errors: List<Text> = [],
   pub readonly joint_errors: List<Text> = [],
+  pub readonly name_errors: List<Text> = [],
 }
 
 // A sound log leaves out each line that would have had an error.
@@ -79,7 +88,8 @@ pub fn Model.new(
 
     entry = entries.get(index) else break
     model.attempt(is_sound, (edit next) => match entry {
-      :step(place, work, slip) => next.take_step(next.next_line(), place, work, slip)
+      :step(place, work, slip) => next.declare_lines(next.next_line(), place, work, slip)
+      :named(step) => next.declare_name(next.next_line(), step)
       :spoiled(place, work, mistake) => next.spoil_step(next.next_line(), place, work, mistake)
       :comment => next.write([])
     })
@@ -132,6 +142,10 @@ fn Model.coats_met(self, place: Place, work: Work, answer: Answer) -> List<Coat>
   @coats.filter(coat => coat.place == place and @chart.answers[coat.resin][solvent] == answer)
 }
 
+fn Model.oldest_dissolved(self, place: Place, work: Work) -> Substance? {
+  @coats_met(place, work, :yes).first()?.resin
+}
+
 fn Model.spoil_step(edit self, line: Int, place: Place, work: Work, mistake: Mistake) {
   lost = @coats_met(place, work, :yes).map(coat => coat.line)
   var words = @draft(place, work, lost).words
@@ -158,6 +172,12 @@ fn Model.spoil_step(edit self, line: Int, place: Place, work: Work, mistake: Mis
       }
 
       words.push(word)
+    }
+    :name_not_alone => {
+      name = @pen.name(resin_names[@oldest_dissolved(place, work) else 0]).typed
+      var ending: List<Text> = [name]
+      ending.insert(@pen.below(2), @pen.pick([name, "paraloid", "{lost.first() else 1}", ","]))
+      words = @draft(place, work, []).words + ["dissolving"] + ending
     }
   }
 
@@ -194,11 +214,49 @@ fn Model.register(edit self, line: Int, place: Place, flaw: Flaw?) {
   }
 }
 
-fn Model.take_step(edit self, line: Int, place: Place, work: Work, slip: Slip?) {
+fn Model.declare_lines(edit self, line: Int, place: Place, work: Work, slip: Slip?) {
+  declared = with_slip(@coats_met(place, work, :yes).map(coat => coat.line), slip)
+  @take_step(line, place, work, @draft(place, work, declared), declared)
+}
+
+// The step is checked as if it had given the line of the joint's one layer of that resin.
+fn Model.declare_name(edit self, line: Int, step: NamedStep) {
+  NamedStep { place, work, resin } = step
+  var draft = @draft(place, work, [])
+  named =
+    resin else @oldest_dissolved(place, work) else return @take_step(line, place, work, draft, [])
+  name = @pen.name(resin_names[named])
+  draft.words.append([@pen.keyword("dissolving"), name.typed])
+
+  lines = @coats.filter(coat => coat.place == place and coat.resin == named).map(coat => coat.line)
+  if lines.size == 1 { return @take_step(line, place, work, draft, lines) }
+
+  problem = if lines.is_empty() {
+    "no layer of that resin"
+  } else {
+    "more than one layer of that resin, so declare them by their lines: "
+      + lines.map(each => "{each}").join(", ")
+  }
+
+  @name_errors.push(
+    "<stdin>:{line}: rejected: {draft.specimen.shown}, {draft.joint.shown}: {name.shown} is "
+      + "declared, but the joint has {problem}"
+  )
+  @take_step(line, place, work, draft, [], has_bad_name: true)
+}
+
+fn Model.take_step(
+  edit self,
+  line: Int,
+  place: Place,
+  work: Work,
+  draft: Draft,
+  declared: [Int],
+  has_bad_name: Bool = false,
+) {
   dissolved = @coats_met(place, work, :yes)
   lost = dissolved.map(coat => coat.line)
-  declared = with_slip(lost, slip)
-  Draft { specimen, joint, resin, solvent, words } = @draft(place, work, declared)
+  Draft { specimen, joint, resin, solvent, words } = draft
   @write(words)
 
   is_new = not @sites.any(site => site.place == place)
@@ -221,7 +279,7 @@ fn Model.take_step(edit self, line: Int, place: Place, work: Work, slip: Slip?) 
   is_unknown = (work.resin() is some(r) and not @chart.resins.has(r))
     or (work.solvent() is some(v) and not @chart.solvents.has(v))
     or not @coats_met(place, work, :unsure).is_empty()
-  if is_unregistered or is_unknown or Set.of(declared) != Set.of(lost) {
+  if is_unregistered or is_unknown or has_bad_name or Set.of(declared) != Set.of(lost) {
     @bad_lines.add(line)
     @rejected += 1
     return
@@ -251,6 +309,18 @@ fn with_slip(lines: [Int], slip: Slip?) -> List<Int> {
 pub fn Model.table_file(edit self) -> List<u8> { @chart.file(edit @pen) }
 
 pub fn Model.log_file(edit self) -> List<u8> { @pen.file(@log) }
+
+// The log with comments and blank lines added, and the number that each of its lines then has.
+pub fn Model.padded_log_file(edit self) -> (List<u8>, List<Int>) {
+  var padded = List<List<u8>>(), numbers = List<Int>()
+  for line in @log {
+    while @pen.below(3) == 0 { padded.push(@pen.line([]).into_bytes()) }
+    padded.push(line)
+    numbers.push(padded.size)
+  }
+
+  (@pen.file(padded), numbers)
+}
 
 // The joints of each specimen, in the report's order.
 fn Model.sections(self) -> List<List<Site>> {
