@@ -99,3 +99,17 @@ check 0 --remove "$(seq -s , 1 10000)" table pile
 same "$(tail -n 1 out)" "T-1 jaw wash with acetone dissolving $(seq -s ', ' 1 10000)"
 check 1 --remove "$(seq -s , 2 10000)" table pile
 same "$(grep -c 'acetone would also dissolve the B-72 from line 1$' err) $(wc -l < err)" '9999 9999'
+
+# The wide collection declares by name, and gets the same report.
+check 0 table wide
+mv out by-lines
+sed 's/dissolving .*/dissolving b-72/' wide > named
+check 0 table named
+cmp out by-lines
+
+# A name finds its layer under 10,000 others, and can't stand for those.
+sed 's/dissolving 1$/dissolving B-72/; s/acetone$/water dissolving epoxy/' deep > named
+check 1 table named
+same "$(grep -c '^    line .*: epoxy$' out) $(grep -c B-72 out)" '10000 0'
+same "$(cat err)" "named:10002: rejected: T-1, jaw: epoxy is declared, but the joint has more than \
+one layer of that resin, so declare them by their lines: $(seq -s ', ' 2 10001)"
