@@ -9,7 +9,8 @@ pub data Layer { line: Int, resin: Name, carrier: Name? }
 pub fn Layer.mention(self) -> Text { "the {@resin} from line {@line}" }
 
 // Whether the declaration gives this layer's line or its resin. A name may fit several layers.
-pub fn Layer.fits(self, declared: Declaration) -> Bool {
+// As a call, it made steps on a deep joint 40% slower.
+pub inline fn Layer.fits(self, declared: Declaration) -> Bool {
   match declared {
     :by_lines(lines) => lines.has(@line)
     :by_name(resin) => @resin.key == resin.key
