@@ -87,7 +87,11 @@ pub fn objections(step: Step, layers: [Layer], grid: Table) -> List<Objection> {
   // A name that doesn't single out a layer declares none.
   name_objection = objection_to_name(step.declared, layers)
   var found = missing_substances(step, grid)
-  for layer in layers {
+  for at, layer in layers {
+    invariant found.is_empty()
+      == (is_in_table(step, grid)
+        and every done in layers[..at] { is_as_declared(step, done, layers, grid) })
+
     is_declared = name_objection is none and layer.fits(step.declared)
     if objection_over(layer, is_declared, step, grid) is some(objection) { found.push(objection) }
   }
@@ -104,6 +108,9 @@ pub fn objections(step: Step, layers: [Layer], grid: Table) -> List<Objection> {
 }
 
 fn objection_to_name(declared: Declaration, layers: [Layer]) -> Objection? {
+  claim (result is none)
+    == if declared is :by_name(resin) { has_just_one(resin, layers) } else { true }
+
   :by_name(resin) = declared else return none
   fitting = layers.filter(layer => layer.fits(declared))
   match fitting.size {
