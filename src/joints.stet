@@ -1,4 +1,6 @@
 // The layers on every joint. Only `record` can change them.
+part proofs/joints
+
 import ./names { Name }
 import ./rules { Layer, Objection }
 import ./solubility { Table }

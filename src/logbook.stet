@@ -72,6 +72,21 @@ pub fn Logbook.read_line(edit self, line: [u8], grid: Table) -> List<Text> {
     }
   }
 
+  // A name never costs the log a second layer, nor one that shares its resin with another on its
+  // joint, where the preparator may have meant that other one.
+  claim if steps.parse(line) returns some(step) and step.declared is :by_name(resin) {
+    every id, joint in (old @joints).by_id {
+      every lost in joint.layers {
+        @joints.layers(id).has(lost)
+          or (id == joints.id_of(step)
+            and lost.resin.key == resin.key
+            and every other in joint.layers {
+              other == lost or (other.resin.key != resin.key and @joints.layers(id).has(other))
+            })
+      }
+    }
+  }
+
   // Once the log has registered a joint, that lasts, and a joint appears only by being registered.
   claim if (old @joints).has_registered {
     @joints.has_registered and every id, _ in @joints.by_id {
