@@ -84,11 +84,7 @@ fn Cursor.line_numbers(self) -> Set<Int> {
   claim if succeeds { are_numbers_of(@rest, result) }
 
   var lines = Set<Int>()
-  for at, word in @rest {
-    invariant every done in @rest[..at] { is_all_in(done.parts(','), lines) }
-
-    add_line_numbers(edit lines, word)
-  }
+  for word in @rest { add_line_numbers(edit lines, word) }
 
   if lines.is_empty() {
     fail Malformed { reason: "expected a line number after 'dissolving'" }

@@ -63,30 +63,12 @@ proof fn declared_alike(step: Step, layers: [Layer], moved: [Layer], grid: Table
   claim resins(layers.filter(layer => not rules.declares(step, layer, layers)))
     == resins(moved.filter(layer => not rules.declares(step, layer, moved)))
 
-  if step.declared is :by_name(resin) { counted_alike(layers, moved, resin) }
-
-  prove layers.size == moved.size
-  prove every at in 0..layers.size { layers[at].resin == moved[at].resin }
-  prove every at in 0..layers.size {
-    rules.declares(step, layers[at], layers) == rules.declares(step, moved[at], moved)
-  }
-
   kept_alike(
     layers,
     moved,
     layer => not rules.declares(step, layer, layers),
     layer => not rules.declares(step, layer, moved),
   )
-}
-
-proof fn counted_alike(layers: [Layer], moved: [Layer], resin: Name) {
-  require resins(layers) == resins(moved)
-  claim layers.count(layer => layer.resin.key == resin.key)
-    == moved.count(layer => layer.resin.key == resin.key)
-
-  if not layers.is_empty() {
-    counted_alike(layers[..layers.size - 1], moved[..moved.size - 1], resin)
-  }
 }
 
 proof fn kept_alike(
