@@ -29,12 +29,12 @@ written. If the output's reader quits early, as `head` does, it ends quietly wit
 Each line is one step:
 
     SPECIMEN JOINT register
-    SPECIMEN JOINT apply RESIN [in SOLVENT] [dissolving LINE, ...]
-    SPECIMEN JOINT wash with SOLVENT [dissolving LINE, ...]
+    SPECIMEN JOINT apply RESIN [in SOLVENT] [dissolving LINE, ... | dissolving RESIN]
+    SPECIMEN JOINT wash with SOLVENT [dissolving LINE, ... | dissolving RESIN]
 
-A layer is declared by the number of the line that applied it, so inserting a line means renumbering
-the declarations that point below it. This is examples/prep.txt. Adding `dissolving 3` after
-`acetone` on line 5 makes that step valid.
+A layer is declared by the number of the line that applied it, or by its resin's name. Inserting a
+line means renumbering the declared lines that point below it. This is examples/prep.txt. Adding
+`dissolving 3` after `acetone` on line 5 makes that step valid.
 
     # Hadrosaur, field jacket 12
     H-204 "left femur" register
@@ -52,6 +52,28 @@ accepted if its joint doesn't exist yet. A joint exists from its first accepted 
 
 A log needn't end with a line break, so a last line that was cut short may still be read as a step.
 One that's cut off after `apply shellac` has lost its solvent, and gets no warning.
+
+## Declaring a layer by name
+`dissolving RESIN` declares the joint's layer of that resin, on top or buried, and the step is checked
+as if it had given that layer's line. It never means the layer that the step itself applies, or one
+on another joint. In a log that declares only by name, you can add comments and blank lines anywhere.
+This is examples/by-name.txt, which leaves the epoxy from line 2 and the new coat from line 5:
+
+    H-204 rib-3 apply shellac in ethanol
+    H-204 rib-3 apply epoxy
+    H-204 rib-3 wash with ethanol dissolving shellac
+    H-204 jaw apply "Paraloid B-72" in acetone
+    H-204 jaw apply "Paraloid B-72" in acetone dissolving "Paraloid B-72"
+
+The step is rejected if the joint has no layer of that resin. It's also rejected if the joint has
+several, so that naming a surface coat can't take off a buried one too. Their reasons are:
+
+    shellac is declared, but the joint has no layer of that resin
+    shellac is declared, but the joint has more than one layer of that resin, so declare them by their lines: 1, 3
+
+A name has to stand alone, so a step that dissolves several layers gives their lines. A word that has
+only digits and commas is read as lines, quoted or not. The report, `--remove` and its plans always
+go by lines.
 
 ## Registering joints
 Register each joint before you work on it. From the first accepted `register` to the end of the log,
@@ -157,6 +179,10 @@ text that's printed and the exit code. They cover the runs that finish, for any 
 - Each undeclared layer that would dissolve, at any depth, gets an error that names the layer's line.
 - An accepted step removes the layers that it dissolves, keeps the others in order, adds its own
   resin, if any, on top under its own line's number, and changes no other joint. Its joint then exists.
+- A name that fits one layer of the joint is accepted exactly when that layer's line would be, and
+  has the same effect. A name that fits none or several is rejected, so no name removes two layers.
+- Line numbers have no bearing on whether a step that declares by name, or declares nothing, is
+  accepted, or on which resins it leaves. A comment or a blank line changes no joint.
 - Once a `register` has been accepted, and not before, only a `register` can make a new joint.
 - Registering leaves the layers of every joint as they were, and is refused if the joint exists.
 - A line that gets an error is counted as rejected or malformed, and changes no joint.
@@ -187,7 +213,7 @@ text that's printed and the exit code. They cover the runs that finish, for any 
   and comments, including the difference between `# 12` and `#12`.
 - That a sound line is never called malformed, and a sound table never refused.
 - The wording of the other errors, the order of a step's errors, and the line number in a table's
-  error.
+  error. Also that a name gets the very same errors as its layer's line.
 - Which spelling of a name is shown, and the order of the joints.
 - The text of a plan: that it has every wash, in order, with names that the log reads back as the
   same. Also which usable solvent each wash takes, and which reasons are given when there's no plan.
@@ -195,12 +221,14 @@ text that's printed and the exit code. They cover the runs that finish, for any 
   are read.
 
 Besides examples, the whole command is compared with a separate plain model. Its generated tables
-have up to four rows and columns in any order, and its logs have fifteen kinds of malformed line,
-and are drawn with and without `register` steps. Both vary their quotes, capitals, accents, dashes,
-invisible characters, spacing, comments and line endings. Generated tables are also damaged, and
-have to be refused at the damaged line. Other tests go through all of Unicode's cased letters,
-dashes, quotation marks and invisible characters. Advice on generated logs is compared with the model
-too, and each plan is added to its log, which then has to lose just the asked layers.
+have up to four rows and columns in any order, and its logs have sixteen kinds of malformed line,
+declare by lines and by name, and are drawn with and without `register` steps. Both vary their quotes,
+capitals, accents, dashes, invisible characters, spacing, comments and line endings. Generated tables
+are also damaged, and have to be refused at the damaged line. Other tests go through all of Unicode's
+cased letters, dashes, quotation marks and invisible characters. Advice on generated logs is compared
+with the model too, and each plan is added to its log, which then has to lose just the asked layers.
+Logs that declare only by name are run again with comments and blank lines added, and the same steps
+have to be accepted.
 
 A log of 300,000 steps takes under a second, with advice or without. A step takes time in proportion
 to the layers on its own joint, so piling 10,000 on a single joint takes about as long.
