@@ -162,27 +162,28 @@ error explains each such line, as its joint would stand after all usable washes:
     no plan: line 9: no joint has a layer from that line
 
 ## What's proved
-The proofs start from a line's words, and from the form in which names are compared. They end at the
-text that's printed and the exit code. They cover the runs that finish, for any table and any log.
+These hold for any table and any log, in every run that finishes. They take it on trust that each
+line is split into the right words, and that two spellings of one name are seen to be the same. Those
+jobs, and a few others, are only tested, as the next section says.
 
 **Reading**
-- A line of the log is passed over only if it has nothing visible, or nothing before a `#`. Any
-  other line is reported as malformed, or is read as the step that its words spell out. No word is
-  dropped, and no declaration is made up.
+- A line of the log is passed over only if it looks blank or starts with `#`. Any other line is
+  reported as malformed, or is read as the step that its words spell out. No word is dropped, and no
+  declaration is made up.
 - If a table is accepted, every line with words is its heading or one of its rows, and every answer
   is the one written in that resin's row and that solvent's column.
 
 **Steps**
-- A well-formed step is accepted exactly when it meets the rules above, and otherwise gets an error.
-  A missing substance or an unanswered pair never counts as safe.
+- A well-formed step is accepted exactly when it meets the rules under "The log", and otherwise gets
+  an error. A substance that's missing from the table, or a `?`, never counts as safe.
 - No line removes a layer, unless it's a step on that joint which declares the layer and dissolves it.
 - Each undeclared layer that would dissolve, at any depth, gets an error that names the layer's line.
 - An accepted step removes the layers that it dissolves, keeps the others in order, adds its own
   resin, if any, on top under its own line's number, and changes no other joint. Its joint then exists.
-- A name that fits one layer of the joint is accepted exactly when that layer's line would be, and
-  has the same effect. A name that fits none or several is rejected, so no name removes two layers.
-- Line numbers have no bearing on whether a step that declares by name, or declares nothing, is
-  accepted, or on which resins it leaves. A comment or a blank line changes no joint.
+- If the joint has one layer of a resin, declaring it by name is accepted exactly when declaring its
+  line would be, and has the same effect. If the joint has none or several, the step is rejected.
+- If a step declares by name, or declares nothing, line numbers don't affect whether it's accepted,
+  or which resins it leaves. A comment or a blank line changes no joint.
 - Once a `register` has been accepted, and not before, only a `register` can make a new joint.
 - Registering leaves the layers of every joint as they were, and is refused if the joint exists.
 - A line that gets an error is counted as rejected or malformed, and changes no joint.
@@ -191,10 +192,10 @@ text that's printed and the exit code. They cover the runs that finish, for any 
 **Advice**
 - `--safe` lists a solvent for a joint exactly when a wash with it, declaring nothing, would be
   accepted there. It lists them in the order and spelling of the table's heading.
-- The washes that are planned for each joint are accepted in turn, take off exactly the asked layers,
+- The washes that `--remove` chooses would be accepted in turn, take off exactly the asked layers,
   and leave every other. Writing them out as lines of the log is only tested.
-- A plan is refused only if an asked line has no layer, or no series of washes would do that. Then
-  nothing goes to standard output, at least one reason is printed, and the exit code is 1.
+- A plan is refused only if an asked line has no layer, or no series of washes would take off just
+  the asked layers. Then an error is printed, nothing goes to standard output, and it exits with 1.
 - With either option, a log that has an error puts nothing on standard output, and exits with 1.
 
 **Output**
@@ -202,9 +203,10 @@ text that's printed and the exit code. They cover the runs that finish, for any 
   can't be written, the errors are lost, and only the report's counts and the exit code show them.
 - The report that's printed has every joint under its specimen, with all of its remaining layers,
   newest first. The current consolidant is the layer with the highest line number.
-- Once the report has been printed, the exit code is 1 if any error was, and otherwise 0. A run
-  that stops at a bad table, a file that it can't read or output that it can't write exits with 2,
-  apart from the 141 above.
+- After a report, the exit code is 1 if the log had an error, and otherwise 0.
+- If the table is refused, reading an open file fails, or the output can't be written, the run stops
+  and exits with 2 (or 141, if the output's reader quit). That it also stops for a file that can't be
+  opened, such as a missing log, is only tested.
 
 ## What's only tested
 - **Whether two spellings are the same name.** The proofs would still hold if one joint were taken
@@ -212,11 +214,11 @@ text that's printed and the exit code. They cover the runs that finish, for any 
 - Cutting a file into lines and handing each one on, and cutting a line into words: quotes, spacing
   and comments, including the difference between `# 12` and `#12`.
 - That a sound line is never called malformed, and a sound table never refused.
-- The wording of the other errors, the order of a step's errors, and the line number in a table's
-  error. Also that a name gets the very same errors as its layer's line.
+- The wording of every error but the one for an undeclared layer, the order of a step's errors, and
+  the line number in a table's error. Also that a step gets the same errors whether it declares a
+  layer by name or by line.
 - Which spelling of a name is shown, and the order of the joints.
-- The text of a plan: that it has every wash, in order, with names that the log reads back as the
-  same. Also which usable solvent each wash takes, and which reasons are given when there's no plan.
+- Which usable solvent each wash of a plan takes, and the reasons that are given when there's no plan.
 - The arguments, including the numbers in LINES, and that the files they name are the ones that
   are read.
 
