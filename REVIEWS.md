@@ -41,3 +41,61 @@ user. All use examples/table.txt, and the first three exit with 0 and no warning
 4. **A name can't declare two coats of one resin.** This is the open question in NOTES.md. After
    `H jaw apply shellac` twice, `H jaw wash with ethanol dissolving shellac` is rejected, with a clear
    error. That's safe, but such a log has to go back to line numbers, which a new comment can shift.
+
+## 2027-01-06, at 4f2d5f0
+**One small bug was found.** This review looked where the one above didn't.
+
+### Bug: some apostrophes make a new joint, so a wash strips a layer with no error
+With examples/table.txt, and the fullwidth apostrophe U+FF07 in the second line:
+
+    H Meckel's apply shellac
+    H Meckel＇s wash with ethanol
+
+**The right answer** is to reject line 2, since ethanol would dissolve the shellac from line 1, and to
+exit with 1. NOTES.md says that names ignore "which kind of dash or apostrophe is used". The program
+gives that answer for `Meckel’s`, and for the fullwidth hyphen in `rib－3` after `rib-3`.
+
+**The program** prints no error, exits with 0, and reports the shellac as still there:
+
+    Specimen H
+      Meckel's: current consolidant shellac
+        line 1: shellac
+      Meckel＇s: no consolidant
+
+    2 steps accepted, 0 rejected, 0 malformed
+
+It also accepts `H Meckel＇s register` after `H Meckel's register`, against rule 9. The Armenian
+apostrophe U+055A makes a new joint too. So do `´` and `` ` ``, which people often type for an
+apostrophe, though the rule may not mean those. The harm is limited: these characters are rare, and a
+log that registers its joints rejects the wash, as being on a joint that isn't registered.
+
+### What else was tried
+- 163,000 joint names, registered in one log: nearly every character of Unicode 14, and letters with
+  one or two accents in either order. No two were kept apart that differ only in capitals or in how an
+  accent is encoded.
+- 20,000 runs with bytes of the log or the table damaged. None panicked, the exit code was 0 just when
+  there was no error, and each plain report's counts agreed with its errors.
+- A log with CR LF and accents, at 1,232 offsets around the edges of the read buffer, and sent a byte
+  at a time down a pipe. Also a terminal, a named pipe, non-blocking pipes, odd file names, a limit on
+  the output's size, and a standard error that's full or whose reader quits.
+- A log that's shortened, replaced, added to or deleted while it's read. Each run gave the report for
+  the log as it was opened, or stopped with 2. Errors that are sent to the end of the log itself
+  aren't read back, and a plan that's added twice is rejected the second time.
+- Size: 300,000 joints on one specimen, 300,000 new coats declared by name, and 100,000 steps with a
+  table of 2,000 resins and 200 solvents each took under 1 s. 300,000 rejected steps took 1.6 s.
+
+### For the owner to decide
+The four gaps above are still open. These two also follow from the rules, and exit with 0 and no warning.
+
+5. **A solvent with a comma in its name can make `--safe` seem to list a harmful one.** With this table,
+   the log `H jaw apply shellac` gets `safe solvents: ethanol, 10% in water`. That's one solvent, but
+   it reads as two, and ethanol dissolves the shellac. Should the list quote such a name?
+
+       resin    ethanol  "ethanol, 10% in water"
+       shellac  yes      no
+
+6. **A step that's added after a last comment with no line break is lost.** Say that a log ends with
+   `H jaw apply epoxy  # end of Monday`, and `cat` or `>>` adds `H jaw apply shellac`. That step
+   becomes part of the comment, even in a log that registers its joints. So the report has no shellac,
+   and `--safe` lists ethanol with examples/table.txt. A warning for a comment that ends in a step, as
+   asked in gap 3, would cover this too.
