@@ -306,9 +306,9 @@ const bench_table = """
   """
 
 // Gives the log as a file and as standard input. Errors are expected under the file's name.
-fn expect_at_bench(option: Str, log: Str, expected: CommandResult) {
+fn expect_at_bench(option: Str, log: Str, expected: CommandResult, table_text: Str = bench_table) {
   with_tool(() => {
-    write_file("table.txt", bench_table)
+    write_file("table.txt", table_text)
     write_file("log.txt", log)
     expect run_command("{option} table.txt log.txt") == expected
     expect run_command("table.txt {option}", input: log)
@@ -612,6 +612,67 @@ test "a plan declares by lines, though its log declares by name" with scenarios 
 
       """,
   })
+}
+
+const short_table = """
+  resin acetone ethanol water "white spirit"
+  "Paraloid B-72" yes yes no no
+  epoxy no no no no
+  shellac ? yes no no
+
+  """
+
+test "a wash meets the joint's layers, whichever apostrophe it's written with" with scenarios {
+  var log = "H Meckel's apply shellac\n", stderr = ""
+  for index, mark in "`\u{b4}\u{2b9}\u{2bb}\u{2bd}\u{55a}\u{201b}\u{2035}\u{a78c}\u{ff07}".char_list() {
+    log.add("H Meckel{mark}s wash with ethanol\n")
+    stderr.add("log.txt:{index + 2}: rejected: H, Meckel{mark}s: ethanol would dissolve ")
+    stderr.add("the shellac from line 1, which isn't declared\n")
+  }
+
+  stdout = """
+    Specimen H
+      Meckel's: current consolidant shellac
+        line 1: shellac
+
+    1 step accepted, 10 rejected, 0 malformed
+
+    """
+  expect_at_bench("", log, CommandResult { exit_code: 1, stdout, stderr }, short_table)
+}
+
+test "a joint can't be registered again with another apostrophe" with scenarios {
+  log = """
+    H Meckel\u{b4}s register
+    H Meckel's register
+    H Meckel`s apply shellac
+    H Meckel\u{ff07}s apply epoxy in ethanol dissolving shellac
+
+    """
+  expected = CommandResult {
+    exit_code: 1,
+    stderr: "log.txt:2: rejected: H, Meckel's: this joint already exists, as Meckel\u{b4}s from line 1\n",
+    stdout: """
+      Specimen H
+        Meckel\u{b4}s: current consolidant epoxy
+          line 4: epoxy in ethanol
+
+      3 steps accepted, 1 rejected, 0 malformed
+
+      """,
+  }
+
+  expect_at_bench("", log, expected, short_table)
+}
+
+test "a plan sees the layers that were logged with another apostrophe" with scenarios {
+  log = "O'Neil-4 jaw apply \"Paraloid B-72\"\nO\u{b4}Neil-4 jaw apply shellac\n"
+  stderr = """
+    no plan: line 1: the table doesn't say whether acetone dissolves the shellac from line 2
+    no plan: line 1: ethanol would also dissolve the shellac from line 2
+
+    """
+  expect_at_bench("--remove 1", log, CommandResult { exit_code: 1, stderr }, short_table)
 }
 
 fn lines_with_errors(run: CommandResult) -> Set<Int> {
