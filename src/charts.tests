@@ -2,10 +2,10 @@
 import ./pen { Blot, Pen, Spelling }
 
 // The names in each list are different, though some are barely so, and some are also keywords.
-pub const resin_names: List<Text> = ["paraloid b-72", "paraloid b72", "in", "paraloid"]
+pub const resin_names: List<Text> = ["paraloid b-72'", "paraloid b72'", "in", "paraloid"]
 
 pub const solvent_names: List<Text> = [
-  "white spirit", "1,2-dichloroéthane", "weißgeist", "dissolving",
+  "white spirit", "2,2'-oxydiéthanol", "weißgeist", "dissolving",
 ]
 
 pub type Substance = Int where 0 <= it <= 3

@@ -5,7 +5,7 @@ import ./charts { Answer, Answers, Chart, Substance, resin_names, solvent_names 
 import ./pen { Blot, Pen, Spelling }
 
 // The names in each list are different, though barely so.
-const specimen_names: List<Text> = ["#ık-204", "ık204"]
+const specimen_names: List<Text> = ["#ık'-204", "ık'204"]
 const joint_names: List<Text> = ["meckel's côte", "meckel's cote"]
 
 // How a step's declarations differ from what it dissolves. Random lines would seldom be right.

@@ -1,7 +1,20 @@
+import ./pen
 import ./samples
 
 test "every dash in Unicode is the same as a hyphen" {
   for dash in samples.chars_with("Dash") { expect Name("B{dash}72").key == Name("B-72").key }
+}
+
+test "the listed apostrophes are all one mark, and nothing else in Unicode is that mark" {
+  // Unicode has three other codes for listed marks, and a capital for one.
+  listed = pen.apostrophes + ["\u{374}", "\u{1fef}", "\u{1ffd}", "\u{a78b}"]
+  plain = Name("x'x").key
+  var found = List<Text>()
+  for code in 0..=0x10ffff {
+    if Char.of(u32(code)) is some(char) and Name("x{char}x").key == plain { found.push("{char}") }
+  }
+
+  expect found == listed.sorted()
 }
 
 test "every letter in Unicode is the same in capitals, in lower case and with its accents apart" {

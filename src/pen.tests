@@ -19,6 +19,25 @@ pub type Blot =
   | control_character
   | not_utf8
 
+// These are the ones that README.md lists.
+pub const apostrophes: List<Text> = [
+  "'",
+  "`",
+  "\u{b4}",
+  "\u{2b9}",
+  "\u{2bb}",
+  "\u{2bc}",
+  "\u{2bd}",
+  "\u{55a}",
+  "\u{2018}",
+  "\u{2019}",
+  "\u{201b}",
+  "\u{2032}",
+  "\u{2035}",
+  "\u{a78c}",
+  "\u{ff07}",
+]
+
 pub fn Pen.new(seed: u64) -> Pen { Pen { rng: random.new(seed) } }
 
 pub fn Pen.below(edit self, count: Int) -> Int { @rng.below(count) }
@@ -50,7 +69,7 @@ fn Pen.letter(edit self, char: Char) -> Text {
     'ı' => @pick(["ı", "I"])
     'ß' => @pick(["ß", "SS"])
     '-' => @pick(["-", "-", "\u{2010}", "\u{2011}", "\u{2013}", "\u{2014}", "\u{2212}"])
-    '\'' => @pick(["'", "\u{2018}", "\u{2019}", "\u{2bc}", "\u{2032}"])
+    '\'' => apostrophes[@below(apostrophes.size)]
     else => @keyword("{char}")
   }
 }
