@@ -19,7 +19,7 @@
 8. Once a log has registered a joint, nothing but `register` ever makes a new joint.
 9. Registering never adds, removes or hides a layer, and is never accepted for a joint that exists.
 10. A log with no `register` step is checked by the rules for layers and substances alone, so it gets
-    the report and the exit code that it did before there was such a step.
+    the report and the exit code that it did before there was such a step, except as rule 17 requires.
 11. A plan that's added to the end of its log is accepted, takes off exactly the layers asked for,
     and leaves every other layer.
 12. For a log without errors, a plan is given whenever some series of washes would do that.
@@ -29,7 +29,8 @@
 15. In a log that declares only by name, adding comments or blank lines never changes which steps are
     accepted.
 16. A log that had no errors before layers could be declared by name gets the same report and the same
-    advice as it did then.
+    advice as it did then, except as rule 17 requires.
+17. Two names that differ only in which of README.md's apostrophes they use are one name, everywhere.
 
 ## Other rules
 - A step that names a substance missing from the table is rejected, even on a bare joint.
@@ -61,8 +62,8 @@
 - Capitals don't tell names apart, so that a slip of the shift key can't hide a joint's layers. The
   teeth `M1` and `m1` need names such as `upper-M1` and `lower-m1`.
 - Names also ignore how much space is around their words, the invisible characters that Unicode calls
-  ignorable, how an accent is encoded, and which kind of dash or apostrophe is used. Any other
-  difference, such as a typing mistake or a space that's left out, makes a different name.
+  ignorable, how an accent is encoded, and which kind of dash is used. Any other difference, such as
+  a typing mistake or a space that's left out, makes a different name.
 - `i`, `I` and the Turkish `ı` and `İ` are all one letter, since `I` is the capital of two of them.
 - A word such as `#12` is malformed unless it's quoted, so that a step isn't mistaken for a comment.
   A run such as `###` starts a comment as `#` does.

@@ -105,6 +105,16 @@ one resin: `yes`, `no`, or `?` if nobody knows. A step that depends on a `?` is 
 In both files, a name with spaces goes in straight double quotes, capitals don't matter, and a `#`
 with a space after it starts a comment. NOTES.md has the finer points.
 
+In every name, these all count as the same apostrophe:
+
+    '  U+0027    `  U+0060    ´  U+00B4    ʹ  U+02B9    ʻ  U+02BB
+    ʼ  U+02BC    ʽ  U+02BD    ՚  U+055A    ‘  U+2018    ’  U+2019
+    ‛  U+201B    ′  U+2032    ‵  U+2035    ꞌ  U+A78C    ＇ U+FF07
+
+So do U+0374, U+1FEF and U+1FFD, which are Unicode's other codes for three of them, and U+A78B, which
+is the capital of U+A78C. Any other mark makes a different name. A name that begins with U+0027,
+U+2018, U+2019, U+201B or U+FF07 goes in straight double quotes, since those are also quotation marks.
+
 ## Advice
 Both options read the table and the log as usual, and change no file. Only one can be given. If any
 line of the log is rejected or malformed, the record may not match the specimen. So the errors are
@@ -225,9 +235,10 @@ jobs, and a few others, are only tested, as the next section says.
 Besides examples, the whole command is compared with a separate plain model. Its generated tables
 have up to four rows and columns in any order, and its logs have sixteen kinds of malformed line,
 declare by lines and by name, and are drawn with and without `register` steps. Both vary their quotes,
-capitals, accents, dashes, invisible characters, spacing, comments and line endings. Generated tables
+capitals, accents, dashes, apostrophes, invisible characters, spacing, comments and line endings. Generated tables
 are also damaged, and have to be refused at the damaged line. Other tests go through all of Unicode's
-cased letters, dashes, quotation marks and invisible characters. Advice on generated logs is compared
+cased letters, dashes, quotation marks and invisible characters, and one checks every character
+against the list of apostrophes. Advice on generated logs is compared
 with the model too, and each plan is added to its log, which then has to lose just the asked layers.
 Logs that declare only by name are run again with comments and blank lines added, and the same steps
 have to be accepted.

@@ -39,10 +39,12 @@ fn without_capitals(text: Str) -> Text {
   unicode.nfd(unicode.name_key(text)).replace("ı", "i").replace("i\u{307}", "i")
 }
 
-// Editors put these in by themselves, and they come along with pasted text.
+// Editors and keyboards put these in by themselves, and they come along with pasted text.
 fn plain_form(char: Char) -> Char {
   match char {
-    '\u{2018}' | '\u{2019}' | '\u{2bc}' | '\u{2032}' => '\''  // Apostrophes, and the prime.
+    // The apostrophes, which README.md lists.
+    '`' | '\u{b4}' | '\u{2b9}' | '\u{2bb}' | '\u{2bc}' | '\u{2bd}' | '\u{55a}' => '\''
+    '\u{2018}' | '\u{2019}' | '\u{201b}' | '\u{2032}' | '\u{2035}' | '\u{a78c}' | '\u{ff07}' => '\''
     '\u{2053}' | '\u{207b}' | '\u{208b}' | '\u{2212}' => '-'  // Dashes that are classed otherwise.
     '\u{2800}' => ' '                                         // The blank of braille.
     else => if unicode.category(char) is :dash_punctuation { '-' } else { char }

@@ -35,6 +35,11 @@ test "no quotation mark in Unicode starts a word, unless it's inside straight do
   }
 }
 
+test "an apostrophe may start a word, unless it's also a quotation mark" {
+  mark = each("`\u{b4}\u{2b9}\u{2bb}\u{2bc}\u{2bd}\u{55a}\u{2032}\u{2035}\u{a78c}".char_list())
+  expect split("{mark}jaw") == ["{mark}jaw"]
+}
+
 test "no invisible character in Unicode changes the word or the comment that it comes before" {
   for hidden in samples.chars_with("Default_Ignorable_Code_Point") {
     if hidden.is_unsafe_to_print() { continue }  // These are refused wherever they are.
