@@ -675,6 +675,24 @@ test "a plan sees the layers that were logged with another apostrophe" with scen
   expect_at_bench("--remove 1", log, CommandResult { exit_code: 1, stderr }, short_table)
 }
 
+test "--safe quotes a solvent whose name has a comma" with scenarios {
+  table_text = """
+    resin ethanol "ethanol, 10% in water" "white spirit" 1,4-dioxane
+    shellac yes no no no
+
+    """
+  stdout = """
+    Specimen H
+      jaw: current consolidant shellac
+        line 1: shellac
+        safe solvents: "ethanol, 10% in water", white spirit, "1,4-dioxane"
+
+    1 step accepted, 0 rejected, 0 malformed
+
+    """
+  expect_at_bench("--safe", "H jaw apply shellac\n", CommandResult { stdout }, table_text)
+}
+
 fn lines_with_errors(run: CommandResult) -> Set<Int> {
   Set.of(run.stderr.lines().filter_map(error => error.split(':').get(1)?.to_int()))
 }
