@@ -1,3 +1,4 @@
+import unicode
 import ./samples
 
 fn report_of(lines: [Str]) -> Text {
@@ -53,4 +54,50 @@ test "large counts are all written the same way" {
     line => List.filled(1000, line)
   )
   expect report_of(lines).ends_with("1,000 steps accepted, 1,000 rejected, 1,000 malformed\n")
+}
+
+// Reads a list as a person would: a comma ends a name, unless it's between double quotes.
+fn names_in(list: Str) -> List<Text> {
+  var found: List<Text> = [""], is_quoted = false
+  for char in list.chars {
+    match char {
+      '"' => is_quoted = not is_quoted
+      ',' if not is_quoted => found.push("")
+      else => found[found.size - 1].push_char(char)
+    }
+  }
+
+  found.map(name => Text(name.trim()))
+}
+
+// There are few of these, so that one name often looks like a list of others.
+table Piece   | written: Str {
+  ethanol     | "ethanol"
+  water       | "water"
+  separator   | ", "
+  comma       | ","
+  space       | " "
+  apostrophe  | "'"
+  curly_quote | "\u{201c}"
+  backslash   | "\\"
+}
+
+data Column { name: List<Piece>, is_safe: Bool }
+
+test "a list of safe solvents reads back as just those solvents" (columns: List<Column>) {
+  var heading = "resin", row = "shellac", used = Set<Text>(), safe = List<Text>()
+  for column in columns {
+    name = unicode.words(column.name.map(piece => piece.written).join("")).join(" ")
+    if name.is_empty() or not used.add(name) { continue }  // The table would be refused.
+
+    heading.add(" \"{name}\"")
+    row.add(if column.is_safe { " no" } else { " yes" })
+    if column.is_safe { safe.push(name) }
+  }
+
+  grid = samples.table_of("{heading}\n{row}")
+  var book = Logbook.new()
+  _ = book.read_line("T-1 jaw apply shellac", grid)
+  lists = render(book, grid).lines().filter_map(line => line.strip_prefix("    safe solvents: "))
+  expect lists.flat_map(list => names_in(list)) == safe
 }
