@@ -29,8 +29,9 @@
 15. In a log that declares only by name, adding comments or blank lines never changes which steps are
     accepted.
 16. A log that had no errors before layers could be declared by name gets the same report and the same
-    advice as it did then, except as rule 17 requires.
+    advice as it did then, except as rules 17 and 18 require.
 17. Two names that differ only in which of README.md's apostrophes they use are one name, everywhere.
+18. A list of safe solvents can be read in only one way.
 
 ## Other rules
 - A step that names a substance missing from the table is rejected, even on a bare joint.
@@ -77,6 +78,7 @@
 - The first mistake in the table, such as a repeated name or a short row, stops the run with no report.
 - Advice gives solvents in the order and spelling of the table's heading, and a resin as its layer's
   step spelled it.
+- Only the comma that separates the list, U+002C, puts a safe solvent's name in quotes.
 - A plan has its joints in the report's order and spelling, so a specimen is spelled as in its own
   first accepted step, whichever joint that was on.
 - A plan quotes a name only if the log would otherwise refuse it, or read it as another name.

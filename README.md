@@ -132,7 +132,8 @@ The examples use examples/bench.txt:
 
 ### Which solvents can a joint stand?
 `--safe` adds a line to each joint in the report, with the solvents whose answer is `no` for all of
-its layers, or else `no safe solvent`.
+its layers, or else `no safe solvent`. A name that has a comma is put in straight double quotes, as
+in `safe solvents: "ethanol, 10% in water", white spirit`.
 
     $ tmp/main --safe examples/table.txt examples/bench.txt
     Specimen H-204

@@ -362,7 +362,8 @@ fn Model.columns(self) -> List<Int> { List.filled_by(@chart.solvents.size, colum
 fn Model.safe_line(self, coats: [Coat]) -> Text {
   safe = @columns().filter(column => coats.all(coat => @answer(coat, column) == :no))
   if safe.is_empty() { return "no safe solvent" }
-  "safe solvents: " + safe.map(column => @chart.heading[column].shown).join(", ")
+  shown = safe.map(column => @chart.heading[column].shown)
+  "safe solvents: " + shown.map(name => if name.has(',') { "\"{name}\"" } else { name }).join(", ")
 }
 
 // Most of the layers, in any order and with repeats, and now and then a line that may have none.

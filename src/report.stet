@@ -4,6 +4,7 @@ part proofs/report
 import ./advice
 import ./joints { Joint }
 import ./logbook { Logbook }
+import ./names { Name }
 import ./rules { Layer }
 import ./solubility { Table }
 
@@ -83,8 +84,13 @@ fn describe(layer: Layer) -> Text {
 fn render_safe_solvents(joint: Joint, grid: Table) -> Text {
   claim result == safe_line(joint, grid)
 
-  safe = advice.safe_solvents(joint.layers, grid).map(solvent => solvent.spelling)
+  safe = advice.safe_solvents(joint.layers, grid).map(solvent => list_item(solvent))
   if safe.is_empty() { "    no safe solvent\n" } else { "    safe solvents: {safe.join(", ")}\n" }
+}
+
+// Commas separate the names in a list. No name has a double quote in it, since no word does.
+fn list_item(name: Name) -> Text {
+  if name.spelling.has(',') { "\"{name}\"" } else { name.spelling }
 }
 
 // What the report has to say. These share no code with the functions above.
@@ -133,7 +139,11 @@ spec fn safe_line(joint: Joint, safe_by: Table?) -> [u8] {
   })
 
   if safe.is_empty() { return "    no safe solvent\n" }
-  "    safe solvents: " + safe.map(solvent => solvent.spelling).join(", ") + "\n"
+  "    safe solvents: " + safe.map(solvent => listed(solvent.spelling)).join(", ") + "\n"
+}
+
+spec fn listed(name: [u8]) -> [u8] {
+  if name.has(',') { "\"" + name + "\"" } else { name }
 }
 
 spec fn counts_line(book: Logbook) -> [u8] {
