@@ -203,6 +203,8 @@ jobs, and a few others, are only tested, as the next section says.
 **Advice**
 - `--safe` lists a solvent for a joint exactly when a wash with it, declaring nothing, would be
   accepted there. It lists them in the order and spelling of the table's heading.
+- Two different lists of safe solvents are never printed as the same text, so long as no name has a
+  straight double quote in it. That the table can't hold such a name is only tested.
 - The washes that `--remove` chooses would be accepted in turn, take off exactly the asked layers,
   and leave every other. Writing them out as lines of the log is only tested.
 - A plan is refused only if an asked line has no layer, or no series of washes would take off just

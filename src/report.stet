@@ -139,8 +139,10 @@ spec fn safe_line(joint: Joint, safe_by: Table?) -> [u8] {
   })
 
   if safe.is_empty() { return "    no safe solvent\n" }
-  "    safe solvents: " + safe.map(solvent => listed(solvent.spelling)).join(", ") + "\n"
+  "    safe solvents: " + list_of(safe) + "\n"
 }
+
+spec fn list_of(all: [Name]) -> [u8] { all.map(name => listed(name.spelling)).join(", ") }
 
 spec fn listed(name: [u8]) -> [u8] {
   if name.has(',') { "\"" + name + "\"" } else { name }

@@ -1,4 +1,4 @@
-// Lemmas for the claims that nothing is missing from the report.
+// Lemmas for the claims that nothing is missing from the report, and that its lists are clear.
 part of report
 
 proof fn shows_joint(all: [Joint], joint: Joint, safe_by: Table?, ending: [u8]) {
@@ -17,4 +17,40 @@ proof fn shows_joint(all: [Joint], joint: Joint, safe_by: Table?, ending: [u8]) 
 proof fn contains_piece<T: Exact>(items: [T], item: T, piece: fn(T) -> [u8]) {
   require items.has(item)
   claim items.flat_map(piece).contains(piece(item))
+}
+
+// Two lists of safe solvents look the same only if they have the same names, in the same order.
+pub proof fn reads_one_way(some_names: [Name], others: [Name]) {
+  require not some_names.is_empty() and not others.is_empty()
+  require every name in some_names { not name.spelling.has('"') }
+  require every name in others { not name.spelling.has('"') }
+  require list_of(some_names) == list_of(others)
+  claim some_names.map(name => name.spelling) == others.map(name => name.spelling)
+
+  starts_with_first(some_names)
+  starts_with_first(others)
+  same_first(
+    some_names[0].spelling,
+    after_first(some_names),
+    others[0].spelling,
+    after_first(others),
+  )
+  if some_names.size > 1 and others.size > 1 { reads_one_way(some_names[1..], others[1..]) }
+}
+
+spec fn after_first(all: [Name]) -> [u8] {
+  if all.size > 1 { ", " + list_of(all[1..]) } else { [] }
+}
+
+proof fn starts_with_first(all: [Name]) {
+  require not all.is_empty()
+  claim list_of(all) == listed(all[0].spelling) + after_first(all)
+}
+
+proof fn same_first(name: [u8], rest: [u8], other: [u8], other_rest: [u8]) {
+  require not name.has('"') and not other.has('"')
+  require rest.is_empty() or rest[0] == ','
+  require other_rest.is_empty() or other_rest[0] == ','
+  require listed(name) + rest == listed(other) + other_rest
+  claim name == other and rest == other_rest
 }
