@@ -693,6 +693,43 @@ test "--safe quotes a solvent whose name has a comma" with scenarios {
   expect_at_bench("--safe", "H jaw apply shellac\n", CommandResult { stdout }, table_text)
 }
 
+const warning = "warning: the comment may hide a solvent or a step, and isn't checked"
+
+test "a comment that may hide a step's solvent gets a warning" with scenarios {
+  log = "H jaw apply shellac\nH jaw apply epoxy # {each("2", "5%")} in ethanol\n"
+  stdout = """
+    Specimen H
+      jaw: current consolidant epoxy
+        line 2: epoxy
+        line 1: shellac
+
+    2 steps accepted, 0 rejected, 0 malformed
+
+    """
+  expect_at_bench("", log, CommandResult { stdout, stderr: "log.txt:2: {warning}\n" }, short_table)
+}
+
+test "other comments get no warning, though they name solvents" with scenarios {
+  log = """
+    H jaw register  # soaked in water in the field
+    H jaw apply shellac in ethanol  # 5% in ethanol
+    # H jaw wash with ethanol
+    H jaw apply epoxy  # 2" crack in jaw, apply gently
+    H jaw wash with water  # brush rinsed in acetone
+
+    """
+  stdout = """
+    Specimen H
+      jaw: current consolidant epoxy
+        line 4: epoxy
+        line 2: shellac in ethanol
+
+    4 steps accepted, 0 rejected, 0 malformed
+
+    """
+  expect_at_bench("", log, CommandResult { stdout }, short_table)
+}
+
 fn lines_with_errors(run: CommandResult) -> Set<Int> {
   Set.of(run.stderr.lines().filter_map(error => error.split(':').get(1)?.to_int()))
 }
