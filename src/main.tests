@@ -730,8 +730,12 @@ test "other comments get no warning, though they name solvents" with scenarios {
   expect_at_bench("", log, CommandResult { stdout }, short_table)
 }
 
+fn line_numbers(messages: [Str]) -> List<Int> {
+  messages.filter_map(message => message.split(':').get(1)?.to_int())
+}
+
 fn lines_with_errors(run: CommandResult) -> Set<Int> {
-  Set.of(run.stderr.lines().filter_map(error => error.split(':').get(1)?.to_int()))
+  Set.of(line_numbers(run.stderr.lines().filter(message => not message.ends_with(warning))))
 }
 
 fn expect_match(take expected: Model) {
@@ -742,6 +746,8 @@ fn expect_match(take expected: Model) {
     expect actual.exit_code == if expected.bad_lines.is_empty() { 0 } else { 1 }
 
     errors = actual.stderr.lines()
+    expect line_numbers(errors).is_sorted()
+    expect errors.filter(error => error.ends_with(warning)) == expected.warnings.lines()
     expect lines_with_errors(actual) == expected.bad_lines
     expect errors.filter(error => error.ends_with("isn't declared")).join("\n")
       == expected.undeclared_errors.join("\n")
@@ -812,13 +818,15 @@ test "advice matches the model, and a plan that's added to its log does what was
   with_tool(() => {
     write_file("table", expected.table_file())
     expect run_command("--safe table", input: log)
-      == CommandResult { stdout: expected.report(lists_safe: true) }
+      == CommandResult { stdout: expected.report(lists_safe: true), stderr: expected.warnings }
 
     for _ in 0..4 {
       asked = expected.draw_request()
-      (stdout, stderr) = expected.removal(asked)
+      (stdout, refusals) = expected.removal(asked)
+      stderr = expected.warnings + refusals
       actual = run_command("--remove {asked.map(line => "{line}").join(",")} table", input: log)
-      expect actual == CommandResult { exit_code: if stderr == "" { 0 } else { 1 }, stdout, stderr }
+      expect actual
+        == CommandResult { exit_code: if refusals == "" { 0 } else { 1 }, stdout, stderr }
       if actual.exit_code != 0 { continue }
 
       after = run_command("table", input: concat([log, actual.stdout]))

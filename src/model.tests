@@ -3,6 +3,7 @@
 // It knows things by number, so it never has to match one spelling with another.
 import ./charts { Answer, Answers, Chart, Substance, resin_names, solvent_names }
 import ./pen { Blot, Pen, Spelling }
+import ./remarks { Remark }
 
 // The names in each list are different, though barely so.
 const specimen_names: List<Text> = ["#ık'-204", "ık'204"]
@@ -62,6 +63,8 @@ pub type Model {
   rejected: Int = 0,
   malformed: Int = 0,
   log: List<List<u8>> = [],
+  last_remark: Remark = Remark {},
+  pub readonly warnings: Text = "",
   pub readonly bad_lines: Set<Int> = Set(),
   pub readonly undeclared_errors: List<Text> = [],
   pub readonly joint_errors: List<Text> = [],
@@ -106,7 +109,21 @@ fn Model.attempt(edit self, is_sound: Bool, add_line: fn(edit Model)) {
 
 fn Model.next_line(self) -> Int { @log.size + 1 }
 
-fn Model.write(edit self, words: [Text]) { @log.push(@pen.line(words).into_bytes()) }
+fn Model.write(edit self, words: [Text]) {
+  @last_remark = Remark(edit @pen)
+  has_comment = not @last_remark.text.is_empty() or @pen.below(4) == 0
+  comment: Text? = if has_comment { @pen.pick(["#", "###"]) + @last_remark.text } else { none }
+  @log.push(@pen.line_with(words, comment).into_bytes())
+}
+
+// Counts the step that was just written, and warns of its comment.
+fn Model.accept(edit self, lacks_solvent: Bool) {
+  @accepted += 1
+  if lacks_solvent and @last_remark.carriers.any(solvent => @chart.solvents.has(solvent)) {
+    @warnings.add("<stdin>:{@log.size}: warning: ")
+    @warnings.add("the comment may hide a solvent or a step, and isn't checked\n")
+  }
+}
 
 fn Work.resin(self) -> Substance? {
   if self is :coat(resin) | :solution(resin, _) { resin } else { none }
@@ -210,7 +227,7 @@ fn Model.register(edit self, line: Int, place: Place, flaw: Flaw?) {
   } else {
     @sites.push(Site { place, line, specimen: specimen.shown, joint: joint.shown })
     @registered.push(place)
-    @accepted += 1
+    @accept(lacks_solvent: false)
   }
 }
 
@@ -285,7 +302,7 @@ fn Model.take_step(
     return
   }
 
-  @accepted += 1
+  @accept(lacks_solvent: work is :coat(_))
   if is_new {
     @sites.push(Site { place, line, specimen: specimen.shown, joint: joint.shown })
   }

@@ -76,7 +76,7 @@ fn Pen.letter(edit self, char: Char) -> Text {
 
 pub fn Pen.keyword(edit self, word: Str) -> Text { @pick([word, word.upper_ascii()]) }
 
-fn Pen.space(edit self) -> Text { @pick([" ", " ", "   ", "\t", "\u{a0}", " \u{3000}"]) }
+pub fn Pen.space(edit self) -> Text { @pick([" ", " ", "   ", "\t", "\u{a0}", " \u{3000}"]) }
 
 // This is usually empty.
 fn Pen.invisible(edit self) -> Text {
@@ -100,17 +100,21 @@ pub fn Pen.numbers(edit self, numbers: [Int]) -> Text {
 
 // Most comments would change the line's meaning if they were read as a part of it.
 pub fn Pen.line(edit self, words: [Text]) -> Text {
+  if @below(2) == 0 { return @line_with(words, none) }
+  comments = ["#", "# dissolving 1, 2, 3", "### in \"white spirit\"", "#\tno", "# a 5\" crack"]
+  @line_with(words, @pick(comments))
+}
+
+pub fn Pen.line_with(edit self, words: [Text], comment: Text?) -> Text {
   var line = @invisible() + @margin()
   for index, word in words {
     if index > 0 { line.add(@space()) }
     line.add(@invisible() + word)
   }
 
-  if @below(2) == 0 { return line + @margin() }
-
+  ending = comment else return line + @margin()
   if not words.is_empty() { line.add(@space()) }
-  line.add(@invisible())
-  line + @pick(["#", "# dissolving 1, 2, 3", "### in \"white spirit\"", "#\tno", "# a 5\" crack"])
+  line + @invisible() + ending
 }
 
 // Writes a line that would be sound without the blot. Its first word is a name.
