@@ -32,6 +32,7 @@
     advice as it did then, except as rules 17 and 18 require.
 17. Two names that differ only in which of README.md's apostrophes they use are one name, everywhere.
 18. A list of safe solvents can be read in only one way.
+19. A warning never changes which steps are accepted, what goes to standard output, or the exit code.
 
 ## Other rules
 - A step that names a substance missing from the table is rejected, even on a bare joint.
@@ -68,6 +69,10 @@
 - `i`, `I` and the Turkish `ı` and `İ` are all one letter, since `I` is the capital of two of them.
 - A word such as `#12` is malformed unless it's quoted, so that a step isn't mistaken for a comment.
   A run such as `###` starts a comment as `#` does.
+- In a comment, a word ends at a space, a straight double quote or one of `, . ; : ! ? ( )`, so
+  `(5% in ethanol)` gets a warning and `in ethanol-free gel` doesn't.
+- In a comment, a name with spaces is found without quotes too. One that's in quotes has to fill them,
+  so `in "water glass"` doesn't name water. A quote that's never closed is passed over.
 - A word that starts with a curly, single or other quotation mark is malformed, unless it's inside
   straight double quotes.
 - Invisible characters before a word or a comment are skipped, such as the byte-order mark that's

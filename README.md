@@ -53,6 +53,24 @@ accepted if its joint doesn't exist yet. A joint exists from its first accepted 
 A log needn't end with a line break, so a last line that was cut short may still be read as a step.
 One that's cut off after `apply shellac` has lost its solvent, and gets no warning.
 
+## Warnings about comments
+A comment isn't checked, so it can hide work that was really done. In `H jaw apply epoxy # 2 in ethanol`,
+the `#` was meant as "number". So an accepted step gets a warning if the comment on its line has:
+- `in` and then a solvent of the table, if the step is an `apply` with no solvent.
+
+These are whole words, in any capitals. The name is bare or quoted, and is compared as any other is.
+The line gets one warning on standard error, in line order among the errors, with either option or none:
+
+    log.txt:2: warning: the comment may hide a solvent or a step, and isn't checked
+
+A warning isn't an error. The step stands, and the report, the advice and the exit code are the same.
+To be rid of it, move the work out of the comment, or reword the comment.
+
+The rule misses:
+- A name that's misspelled or isn't in the table, or any other wording, such as `in warm ethanol` or
+  `in (ethanol)`.
+- A solvent that's hidden from a step which already has one.
+
 ## Declaring a layer by name
 `dissolving RESIN` declares the joint's layer of that resin, on top or buried, and the step is checked
 as if it had given that layer's line. It never means the layer that the step itself applies, or one

@@ -1,4 +1,5 @@
 // Reads a log one line at a time, and says what's wrong with each line that it leaves out.
+import ./comments
 import ./joints { Joint, JointId, Joints }
 import ./names { Name }
 import ./rules { Layer, Objection }
@@ -24,33 +25,43 @@ pub fn Logbook.new() -> Logbook {
 
 pub fn Logbook.has_errors(self) -> Bool { @rejected > 0 or @malformed > 0 }
 
-// Returns the line's errors.
-pub fn Logbook.read_line(edit self, line: [u8], grid: Table) -> List<Text> {
+// What the user is told about one line. The warning is that its comment may hide some work.
+pub data Findings { errors: List<Text> = [], has_warning: Bool = false }
+
+pub fn Logbook.read_line(edit self, line: [u8], grid: Table) -> Findings {
   claim @lines_read == old @lines_read + 1
 
   // A line with an error is counted, and changes no joint. Only an accepted step changes one.
   claim @rejected + @malformed
-    == old @rejected + old @malformed + if result.is_empty() { 0 } else { 1 }
-  claim @accepted == old @accepted or (@accepted == old @accepted + 1 and result.is_empty())
+    == old @rejected + old @malformed + if result.errors.is_empty() { 0 } else { 1 }
+  claim @accepted == old @accepted or (@accepted == old @accepted + 1 and result.errors.is_empty())
   claim if @accepted == old @accepted { identical(@joints, old @joints) }
 
   // A line that can't be parsed is reported, and only a line without a step is passed over.
   claim if steps.parse(line) fails _ {
-    not result.is_empty() and @malformed == old @malformed + 1
+    not result.errors.is_empty() and @malformed == old @malformed + 1
   } else {
     @malformed == old @malformed
   }
 
-  claim if steps.parse(line) returns none { result.is_empty() and @accepted == old @accepted }
+  claim if steps.parse(line) returns none {
+    result.errors.is_empty() and @accepted == old @accepted
+  }
 
   // A valid step is applied under this line's own number, and any other step is reported.
   claim if steps.parse(line) returns some(step) {
     if (old @joints).accepts(step, grid) {
       @accepted == old @accepted + 1 and @joints.is_after_step(old @joints, @lines_read, step)
     } else {
-      not result.is_empty()
+      not result.errors.is_empty()
     }
   }
+
+  // Only an accepted step gets a warning, and it does whenever its comment may hide some work.
+  claim result.has_warning
+    == (@accepted > old @accepted
+      and steps.parse(line) returns some(step)
+      and comments.may_hide_work(step, grid))
 
   // Each layer that would dissolve undeclared gets an error that names its line.
   claim if steps.parse(line) returns some(step) and step.solvent() is some(solvent) {
@@ -58,7 +69,7 @@ pub fn Logbook.read_line(edit self, line: [u8], grid: Table) -> List<Text> {
     every layer in layers {
       if grid.effect(solvent, layer.resin) == :dissolves
           and not rules.declares(step, layer, layers) {
-        result.has(undeclared_error(step, solvent, layer))
+        result.errors.has(undeclared_error(step, solvent, layer))
       }
     }
   }
@@ -100,19 +111,28 @@ pub fn Logbook.read_line(edit self, line: [u8], grid: Table) -> List<Text> {
   // Registering leaves every joint's layers as they were, and is refused for a joint that exists.
   claim if steps.parse(line) returns some(step) and step.action is :register {
     (every id: JointId { @joints.layers(id) == (old @joints).layers(id) })
-      and result.is_empty() == not (old @joints).by_id.has(joints.id_of(step))
+      and result.errors.is_empty() == not (old @joints).by_id.has(joints.id_of(step))
   }
 
   @lines_read += 1
   parsed = steps.parse(line) catch e {
     @malformed += 1
-    return ["malformed: {e.reason}"]
+    return Findings { errors: ["malformed: {e.reason}"] }
   }
 
-  step = parsed else return []
+  step = parsed else return Findings {}
   objections = @joints.record(@lines_read, step, grid)
-  if objections.is_empty() { @accepted += 1 } else { @rejected += 1 }
-  objections.map(objection => "rejected: {step.specimen}, {step.joint}: {explain(objection)}")
+  if objections.is_empty() {
+    @accepted += 1
+    return Findings { has_warning: comments.may_hide_work(step, grid) }
+  }
+
+  @rejected += 1
+  Findings {
+    errors: objections.map(
+      objection => "rejected: {step.specimen}, {step.joint}: {explain(objection)}"
+    ),
+  }
 }
 
 spec fn dissolves_on_purpose(step: Step, joint: Joint, layer: Layer, grid: Table) -> Bool {

@@ -1,6 +1,6 @@
 import ./samples
 
-fn Logbook.errors(edit self, line: [u8]) -> List<Text> { @read_line(line, samples.grid()) }
+fn Logbook.errors(edit self, line: [u8]) -> List<Text> { @read_line(line, samples.grid()).errors }
 
 test "blank, comment and malformed lines count toward a layer's line number" {
   var book = Logbook.new()

@@ -42,7 +42,9 @@ fn read_table(file: cli.File) -> Table {
 
 fn read_log(file: cli.File?, grid: Table) -> Logbook {
   claim if succeeds { result.lines_read == check_line.calls.size }
-  claim if succeeds { result.has_errors() == io.print_error called }
+  claim if succeeds {
+    result.has_errors() == (io.print_error.calls.size > print_warning.calls.size)
+  }
 
   source = file?.text() else "<stdin>"
   var book = Logbook.new()
@@ -50,26 +52,43 @@ fn read_log(file: cli.File?, grid: Table) -> Logbook {
   book
 }
 
-// Reads the log's next line, and prints each of its errors after the line's number.
+// Reads the log's next line, and prints its errors or its warning after the line's number.
 fn check_line(edit book: Logbook, line: [u8], grid: Table, source: Str) {
   spec line_number = old book.lines_read + 1
 
-  claim book.rejected + book.malformed
-    == old book.rejected + old book.malformed + if io.print_error called { 1 } else { 0 }
+  claim any Logbook.read_line returned found {
+    book.rejected + book.malformed
+      == old book.rejected + old book.malformed + if found.errors.is_empty() { 0 } else { 1 }
+  }
+
   claim Logbook.read_line.calls.size == 1
-  claim any Logbook.read_line(_, given, _) returned errors {
-    given == line and io.print_error.calls.size == errors.size
+  claim any Logbook.read_line(_, given, _) returned found {
+    given == line
+      and print_warning.calls.size == (if found.has_warning { 1 } else { 0 })
+      and io.print_error.calls.size == found.errors.size + print_warning.calls.size
   }
 
   claim before io.print_error(text) {
-    any Logbook.read_line returned errors {
-      errors.get(io.print_error.calls.size) is some(error)
-        and text == "{source}:{line_number}: {error}"
+    any Logbook.read_line returned found {
+      if found.has_warning {
+        text == "{source}:{line_number}: {warning}"
+      } else {
+        found.errors.get(io.print_error.calls.size) is some(error)
+          and text == "{source}:{line_number}: {error}"
+      }
     }
   }
 
-  errors = book.read_line(line, grid)
-  for error in errors { io.print_error("{source}:{book.lines_read}: {error}") }
+  found = book.read_line(line, grid)
+  for error in found.errors { io.print_error("{source}:{book.lines_read}: {error}") }
+  if found.has_warning { print_warning(source, book.lines_read) }
+}
+
+const warning = "warning: the comment may hide a solvent or a step, and isn't checked"
+
+// Whatever else goes to standard error is an error, so the claims count these calls apart.
+fn print_warning(source: Str, line_number: Int) {
+  io.print_error("{source}:{line_number}: {warning}")
 }
 
 fn print_plan(book: Logbook, request: Request, grid: Table) -> u8 {
@@ -102,7 +121,7 @@ fn print_plan(book: Logbook, request: Request, grid: Table) -> u8 {
 
 fn run(options: Options) -> u8 {
   claim if succeeds {
-    result == if io.print_error called { 1 } else { 0 }
+    result <= 1 and (result == 1) == (io.print_error.calls.size > print_warning.calls.size)
   }
 
   claim if succeeds and not options.safe and options.remove is none {

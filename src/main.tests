@@ -693,7 +693,7 @@ test "--safe quotes a solvent whose name has a comma" with scenarios {
   expect_at_bench("--safe", "H jaw apply shellac\n", CommandResult { stdout }, table_text)
 }
 
-const warning = "warning: the comment may hide a solvent or a step, and isn't checked"
+const warning_text = "warning: the comment may hide a solvent or a step, and isn't checked"
 
 test "a comment that may hide a step's solvent gets a warning" with scenarios {
   log = "H jaw apply shellac\nH jaw apply epoxy # {each("2", "5%")} in ethanol\n"
@@ -706,7 +706,12 @@ test "a comment that may hide a step's solvent gets a warning" with scenarios {
     2 steps accepted, 0 rejected, 0 malformed
 
     """
-  expect_at_bench("", log, CommandResult { stdout, stderr: "log.txt:2: {warning}\n" }, short_table)
+  expect_at_bench(
+    "",
+    log,
+    CommandResult { stdout, stderr: "log.txt:2: {warning_text}\n" },
+    short_table,
+  )
 }
 
 test "other comments get no warning, though they name solvents" with scenarios {
@@ -735,7 +740,7 @@ fn line_numbers(messages: [Str]) -> List<Int> {
 }
 
 fn lines_with_errors(run: CommandResult) -> Set<Int> {
-  Set.of(line_numbers(run.stderr.lines().filter(message => not message.ends_with(warning))))
+  Set.of(line_numbers(run.stderr.lines().filter(message => not message.ends_with(warning_text))))
 }
 
 fn expect_match(take expected: Model) {
@@ -747,7 +752,7 @@ fn expect_match(take expected: Model) {
 
     errors = actual.stderr.lines()
     expect line_numbers(errors).is_sorted()
-    expect errors.filter(error => error.ends_with(warning)) == expected.warnings.lines()
+    expect errors.filter(error => error.ends_with(warning_text)) == expected.warnings.lines()
     expect lines_with_errors(actual) == expected.bad_lines
     expect errors.filter(error => error.ends_with("isn't declared")).join("\n")
       == expected.undeclared_errors.join("\n")

@@ -9,21 +9,25 @@ pub Name is Shown {
   fn text(self) -> Text { @spelling }
 }
 
+pub fn Name.new(word: Str) -> Name {
+  key = key_of(word)
+  if key.is_empty() { fail Malformed { reason: "a name is blank" } }
+
+  Name { key, spelling: single_spaced(word) }
+}
+
 // The key ignores capitals and differences that a reader can't see. If those made a new joint, a
 // step would be checked against none of the layers that are really there.
-pub fn Name.new(word: Str) -> Name {
+pub fn key_of(text: Str) -> Text {
   var visible = ""
-  for char in word.chars {
+  for char in text.chars {
     if not unicode.is_default_ignorable(char) { visible.push_char(char) }
   }
 
   var plain = ""
   for char in without_capitals(visible).chars { plain.push_char(plain_form(char)) }
 
-  key = single_spaced(plain)
-  if key.is_empty() { fail Malformed { reason: "a name is blank" } }
-
-  Name { key, spelling: single_spaced(word) }
+  single_spaced(plain)
 }
 
 // The name as a word of the log. It's in quotes only if it wouldn't be read as this name otherwise.

@@ -5,7 +5,10 @@ import ./samples
 // Returns the plan, or else a line for each reason that there's none.
 fn advise(list: LineList, log: [Str]) -> Text {
   var book = Logbook.new()
-  for line in log { expect book.read_line(line, samples.grid()).is_empty() }
+  for line in log {
+    expect book.read_line(line, samples.grid()).errors.is_empty()
+  }
+
   plan = make(book.joints, Request(list), samples.grid()) catch NoPlan(e) {
     return e.refusals.flat_map(each => each.reasons.map(why => "{each.line}: {why}")).join("\n")
   }
@@ -41,7 +44,7 @@ test "a layer that a usable wash removes isn't in the way" {
   grid = samples.table_of("resin a b\nx yes no\ny ? yes\nz yes no")
   var book = Logbook.new()
   for resin in ["x", "y", "z"] {
-    expect book.read_line("T-1 jaw apply {resin}", grid).is_empty()
+    expect book.read_line("T-1 jaw apply {resin}", grid).errors.is_empty()
   }
 
   reasons: Reasons = Frozen.of(["a would also dissolve the z from line 3"])

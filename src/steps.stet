@@ -4,9 +4,9 @@
 //     SPECIMEN JOINT apply RESIN [in SOLVENT] [dissolving LINE, ... | dissolving RESIN]
 //     SPECIMEN JOINT wash with SOLVENT [dissolving LINE, ... | dissolving RESIN]
 import ./names { Name }
-import ./words { Malformed }
+import ./words { Line, Malformed }
 
-pub data Step { specimen: Name, joint: Name, action: Action, declared: Declaration }
+pub data Step { specimen: Name, joint: Name, action: Action, declared: Declaration, comment: Text }
 
 pub type Action = register | apply(resin: Name, carrier: Name?) | wash(solvent: Name)
 
@@ -28,11 +28,13 @@ pub fn Step.solvent(self) -> Name? {
 pub fn parse(line: [u8]) -> Step? {
   // A line that has any words is never passed over, and its step is what those words say.
   claim if succeeds {
-    words.split(line) returns written
-      and if result is some(step) { is_written_as(step, written) } else { written.is_empty() }
+    words.split_with_comment(line) returns written and match result {
+      some(step) => is_written_as(step, written.words) and step.comment == written.comment
+      none => written.words.is_empty()
+    }
   }
 
-  all_words = words.split(line)
+  Line { words: all_words, comment } = words.split_with_comment(line)
   if all_words.is_empty() { return none }
 
   var cursor = Cursor { rest: all_words }
@@ -43,7 +45,7 @@ pub fn parse(line: [u8]) -> Step? {
     fail cursor.expected("the end of the step")
   }
 
-  Step { specimen, joint, action, declared: cursor.declaration() }
+  Step { specimen, joint, action, declared: cursor.declaration(), comment }
 }
 
 // The words of a line that haven't been read yet.

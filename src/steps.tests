@@ -1,5 +1,6 @@
-fn on_jaw(action: Action, declared: [Int] = []) -> Step {
-  Step { specimen: Name("T-1"), joint: Name("jaw"), action, declared: :by_lines(Set.of(declared)) }
+fn on_jaw(action: Action, lines: [Int] = [], comment: Str = "") -> Step {
+  declared: Declaration = :by_lines(Set.of(lines))
+  Step { specimen: Name("T-1"), joint: Name("jaw"), action, declared, comment }
 }
 
 fn reason(line: Str) -> Text {
@@ -10,7 +11,7 @@ fn reason(line: Str) -> Text {
 test "a resin is applied alone or in a solvent" {
   expect parse("T-1 jaw apply epoxy") == on_jaw(:apply(Name("epoxy"), none))
   expect parse("T-1 jaw Apply \"Paraloid B-72\" IN acetone # 10%")
-    == on_jaw(:apply(Name("Paraloid B-72"), Name("acetone")))
+    == on_jaw(:apply(Name("Paraloid B-72"), Name("acetone")), comment: "# 10%")
 }
 
 test "a joint is washed with a solvent" {
@@ -18,8 +19,8 @@ test "a joint is washed with a solvent" {
 }
 
 test "a joint is registered" {
-  expect parse("T-1 jaw {each("register", "REGISTER  # two pieces", "\"Register\"")}")
-    == on_jaw(:register)
+  expect parse("T-1 jaw {each("register", "\"Register\"")}") == on_jaw(:register)
+  expect parse("T-1 jaw REGISTER  # two pieces") == on_jaw(:register, comment: "# two pieces")
 }
 
 test "only a comment may follow register" {

@@ -4,10 +4,16 @@ import unicode
 // A line that can't be understood. The reason is written for the person who has to mend it.
 pub data Malformed { reason: Text }
 
-// Returns the words before any comment. A word in double quotes may hold spaces.
-pub fn split(line: [u8]) -> List<Text> {
+// The comment begins at its #, and is empty if the line has none.
+pub data Line { words: List<Text>, comment: Text }
+
+// Returns the words before any comment.
+pub fn split(line: [u8]) -> List<Text> { split_with_comment(line).words }
+
+// A word in double quotes may hold spaces.
+pub fn split_with_comment(line: [u8]) -> Line {
   // Only a blank line or a comment has no words.
-  claim if succeeds and result.is_empty() {
+  claim if succeeds and result.words.is_empty() {
     line.utf8() is some(text)
       and (skip_blanks(text).is_empty() or skip_blanks(text).starts_with("#"))
   }
@@ -26,7 +32,7 @@ pub fn split(line: [u8]) -> List<Text> {
     rest = skip_blanks(after)
   }
 
-  words
+  Line { words, comment: rest }
 }
 
 // This covers comments too. Otherwise, in a file whose lines end in a lone CR, one comment would
