@@ -714,6 +714,31 @@ test "a comment that may hide a step's solvent gets a warning" with scenarios {
   )
 }
 
+test "a step that a comment swallowed gets a warning, and advice is still given" with scenarios {
+  log = "H jaw register\nH jaw apply epoxy  # end of MondayH jaw APPLY \"Paraloid B-72\"\n"
+  stdout = """
+    Specimen H
+      jaw: current consolidant epoxy
+        line 2: epoxy
+        safe solvents: acetone, ethanol, water, white spirit
+
+    2 steps accepted, 0 rejected, 0 malformed
+
+    """
+  expected = CommandResult { stdout, stderr: "log.txt:2: {warning_text}\n" }
+  expect_at_bench("--safe", log, expected, short_table)
+}
+
+test "a wash in a comment gets a warning, and a plan is still given" with scenarios {
+  log = "H jaw apply wax  # then wash with \"white spirit\"\n"
+  expected = CommandResult {
+    stdout: "\nH jaw wash with 1,4-dioxane dissolving 1\n",
+    stderr: "log.txt:1: {warning_text}\n",
+  }
+
+  expect_at_bench("--remove 1", log, expected, "resin \"white spirit\" 1,4-dioxane\nwax no yes\n")
+}
+
 test "other comments get no warning, though they name solvents" with scenarios {
   log = """
     H jaw register  # soaked in water in the field
