@@ -4,6 +4,7 @@ import ./charts { Answers, Chart, Damage }
 import ./model { Coats, Entry, Model, NamedStep, Registrations }
 import ./pen { Pen }
 import ./samples
+import ./words
 
 fn with_tool(scene: fn()) {
   scenarios.run(main, autostart: false, files: [("table", samples.table_text)], scene)
@@ -819,6 +820,28 @@ test "a log that declares by name matches the model, and comments don't change w
     expect lines_with_errors(after)
       == Set.of(lines_with_errors(before).map(line => numbers[line - 1]))
     expect after.stdout.lines().last() == before.stdout.lines().last()
+  })
+}
+
+test "no apply or wash that would be accepted is swallowed by a step's comment in silence" (
+  answers: Answers,
+  entries: List<Entry>,
+  coats: Coats,
+  seed: u64,
+) with scenarios {
+  var sound = Model(answers, model.coat_entries(coats) + entries, [], seed, is_sound: true)
+  var writer = Pen(seed), joined = "", expected = ""
+  swallowed = sound.log_file().utf8_lossy().lines().filter(line => not words.split(line).is_empty())
+  for index, line in swallowed {
+    comment = writer.pick(["", "end of Monday", "a 2\" crack ", "\"loose", "apply", "in \""])
+    joined.add("H joint-{index} register  # {comment}{line}\n")
+    expected.add("<stdin>:{index + 1}: {warning_text}\n")
+  }
+
+  with_tool(() => {
+    write_file("table", sound.table_file())
+    actual = run_command("table", input: joined)
+    expect actual.stderr == expected and actual.exit_code == 0
   })
 }
 

@@ -119,7 +119,10 @@ fn Model.write(edit self, words: [Text]) {
 // Counts the step that was just written, and warns of its comment.
 fn Model.accept(edit self, lacks_solvent: Bool) {
   @accepted += 1
-  if lacks_solvent and @last_remark.carriers.any(solvent => @chart.solvents.has(solvent)) {
+  Remark { resins, washes, carriers, .. } = @last_remark
+  if resins.any(resin => @chart.resins.has(resin))
+      or washes.any(solvent => @chart.solvents.has(solvent))
+      or (lacks_solvent and carriers.any(solvent => @chart.solvents.has(solvent))) {
     @warnings.add("<stdin>:{@log.size}: warning: ")
     @warnings.add("the comment may hide a solvent or a step, and isn't checked\n")
   }
