@@ -54,12 +54,20 @@ A log needn't end with a line break, so a last line that was cut short may still
 One that's cut off after `apply shellac` has lost its solvent, and gets no warning.
 
 ## Warnings about comments
-A comment isn't checked, so it can hide work that was really done. In `H jaw apply epoxy # 2 in ethanol`,
-the `#` was meant as "number". So an accepted step gets a warning if the comment on its line has:
-- `in` and then a solvent of the table, if the step is an `apply` with no solvent.
+A comment isn't checked, so it can hide work that was really done. A `#` may be meant as "number", or
+a step may be appended to a log that ends in a comment with no line break:
+
+    H jaw apply epoxy # 2 in ethanol
+    H jaw apply epoxy  # end of MondayH jaw apply shellac
+
+So an accepted step gets a warning if the comment on its line has any of these:
+- `apply` and then a resin of the table;
+- `wash with` and then a solvent of the table;
+- `in` and then a solvent of the table, but only if the step is an `apply` with no solvent.
 
 These are whole words, in any capitals. The name is bare or quoted, and is compared as any other is.
-The line gets one warning on standard error, in line order among the errors, with either option or none:
+A stray quote in a comment is harmless. The line gets one warning on standard error, in line order
+among the errors, with either option or none:
 
     log.txt:2: warning: the comment may hide a solvent or a step, and isn't checked
 
@@ -67,9 +75,12 @@ A warning isn't an error. The step stands, and the report, the advice and the ex
 To be rid of it, move the work out of the comment, or reword the comment.
 
 The rule misses:
+- Anything on a line that's only a comment, since that's how a step is struck out. That includes a
+  step that's appended to such a line, and `# 12 jaw wash with ethanol` for specimen 12.
+- A `register` that a comment swallowed.
 - A name that's misspelled or isn't in the table, or any other wording, such as `in warm ethanol` or
   `in (ethanol)`.
-- A solvent that's hidden from a step which already has one.
+- `in` and a solvent, on a step that already has a solvent or is a `register`.
 
 ## Declaring a layer by name
 `dissolving RESIN` declares the joint's layer of that resin, on top or buried, and the step is checked

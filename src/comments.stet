@@ -22,6 +22,14 @@ pub fn may_hide_work(step: Step, grid: Table) -> Bool {
 }
 
 fn begins_with_work(text: Str, step: Step, grid: Table) -> Bool {
+  if after_keyword(text, "apply") is some(rest) {
+    return grid.any_resin(key => begins_with_name(rest, key))
+  }
+
+  if after_keyword(text, "wash") is some(next) and after_keyword(next, "with") is some(rest) {
+    return begins_with_solvent(rest, grid)
+  }
+
   step.action is :apply(_, none)
     and after_keyword(text, "in") is some(rest)
     and begins_with_solvent(rest, grid)

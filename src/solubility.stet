@@ -32,6 +32,11 @@ pub fn Table.has_resin(self, resin: Name) -> Bool {
   @resins.has(resin.key)
 }
 
+// Whether the test is true of any resin's key.
+pub fn Table.any_resin(self, is_wanted: fn(Str) -> Bool) -> Bool {
+  @resins.any((key, _) => is_wanted(key))
+}
+
 pub fn Table.effect(self, solvent: Name, resin: Name) -> Effect {
   // The answer is the pair's own cell, and without one it's unknown.
   claim if @resins.get(resin.key) is some(row) and row.get(solvent.key) is some(cell) {
