@@ -243,6 +243,10 @@ jobs, and a few others, are only tested, as the next section says.
 **Output**
 - Each error in the log is printed after the number of the line that caused it. If standard error
   can't be written, the errors are lost, and only the report's counts and the exit code show them.
+- Only an accepted step gets a warning. It gets one, after its line's number, exactly when the search
+  of its comment finds something. That search is only tested.
+- What a step's comment says doesn't affect whether the step is accepted, or the layers that it
+  leaves. A warning isn't counted as an error, so it changes neither standard output nor the exit code.
 - The report that's printed has every joint under its specimen, with all of its remaining layers,
   newest first. The current consolidant is the layer with the highest line number.
 - After a report, the exit code is 1 if the log had an error, and otherwise 0.
@@ -255,6 +259,7 @@ jobs, and a few others, are only tested, as the next section says.
   for two, and a step then checked against the wrong layers.
 - Cutting a file into lines and handing each one on, and cutting a line into words: quotes, spacing
   and comments, including the difference between `# 12` and `#12`.
+- Which comments get a warning.
 - That a sound line is never called malformed, and a sound table never refused.
 - The wording of every error but the one for an undeclared layer, the order of a step's errors, and
   the line number in a table's error. Also that a step gets the same errors whether it declares a
@@ -273,7 +278,9 @@ cased letters, dashes, quotation marks and invisible characters, and one checks 
 against the list of apostrophes. Advice on generated logs is compared
 with the model too, and each plan is added to its log, which then has to lose just the asked layers.
 Logs that declare only by name are run again with comments and blank lines added, and the same steps
-have to be accepted.
+have to be accepted. The model's comments name substances among stray quotes, punctuation and near
+misses, and have to get exactly its warnings. Generated steps are also joined onto the ends of
+comments, and each has to get a warning.
 
 A log of 300,000 steps takes under a second, with advice or without. A step takes time in proportion
 to the layers on its own joint, so piling 10,000 on a single joint takes about as long.

@@ -1,4 +1,4 @@
-// What it means to declare a layer by its resin's name.
+// What it means to declare a layer by its resin's name, and why comments change no joint.
 part of joints
 
 // A name that fits one layer is accepted exactly when that layer's line would be, and does the
@@ -30,6 +30,20 @@ pub proof fn a_name_needs_a_layer(step: Step, all: Joints, grid: Table) {
   require step.declared is :by_name(resin)
     and every layer in all.layers(id_of(step)) { layer.resin.key != resin.key }
   claim not all.accepts(step, grid)
+}
+
+// Whatever a step's comment says, and so whether or not it gets a warning, the step does the same.
+pub proof fn a_comment_changes_nothing(
+  step: Step,
+  reworded: Step,
+  all: Joints,
+  later: Joints,
+  line: Int,
+  grid: Table,
+) {
+  require identical(reworded, Step { ..step, comment: reworded.comment })
+  claim all.accepts(step, grid) == all.accepts(reworded, grid)
+  claim later.is_after_step(all, line, step) == later.is_after_step(all, line, reworded)
 }
 
 // Comments and blank lines change no joint, and only move the lines that follow. So this carries
