@@ -113,3 +113,24 @@ check 1 table named
 same "$(grep -c '^    line .*: epoxy$' out) $(grep -c B-72 out)" '10000 0'
 same "$(cat err)" "named:10002: rejected: T-1, jaw: epoxy is declared, but the joint has more than \
 one layer of that resin, so declare them by their lines: $(seq -s ', ' 2 10001)"
+
+# Every step of the wide collection gets a comment, which hides a solvent only on a bare apply. The
+# warnings change neither the report nor the advice.
+sed 's/$/  # 5% in acetone/' wide > commented
+for option in '' --safe; do
+  check 0 $option table wide
+  mv out uncommented
+  check 0 $option table commented
+  cmp out uncommented
+  same "$(wc -l < err) $(tail -n 1 err)" \
+    "100000 commented:299999: warning: the comment may hide a solvent or a step, and isn't checked"
+done
+
+# One comment has a million near misses and stray quotes before the step that it swallowed.
+awk 'BEGIN {
+  printf "T-1 jaw apply epoxy #"
+  for (i = 0; i < 500000; i++) printf " in \"water glass\" apply \"it"
+  print "T-1 jaw apply B-72"
+}' > long
+check 0 table long
+same "$(cat err)" "long:1: warning: the comment may hide a solvent or a step, and isn't checked"
