@@ -1,10 +1,9 @@
 # Notes
 
 ## Open questions
-- What should a resin's name declare if the joint has several layers of that resin? The ticket that
-  added names speaks only of "the joint's layer". If it covered them all, a preparator who meant a
-  surface coat would also lose a buried one, against rule 1. So for now the step is rejected, and has
-  to give the lines.
+- Are a comment's "whole words" those of prose, or those of a step, which end only at a space? For now
+  they're those of prose, since a missed warning costs more than a needless one. So `# 5% in ethanol,
+  brushed on` and `# 5% in white spirit` both get the warning. "Other rules" has the details.
 
 ## Rules that must always hold
 1. No layer is ever dissolved unless the step declared that very layer, however deeply it's buried.

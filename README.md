@@ -149,6 +149,9 @@ Both options read the table and the log as usual, and change no file. Only one c
 line of the log is rejected or malformed, the record may not match the specimen. So the errors are
 followed by `no advice: the log has errors`, nothing goes to standard output, and it exits with 1.
 
+Advice needs no `register`, and is only as good as the log. A mistyped joint or a cut-off last line
+can spoil the record with no error, and so make the advice wrong.
+
 The examples use examples/bench.txt:
 
     H-204 "left femur" register
@@ -269,18 +272,19 @@ jobs, and a few others, are only tested, as the next section says.
 - The arguments, including the numbers in LINES, and that the files they name are the ones that
   are read.
 
-Besides examples, the whole command is compared with a separate plain model. Its generated tables
-have up to four rows and columns in any order, and its logs have sixteen kinds of malformed line,
-declare by lines and by name, and are drawn with and without `register` steps. Both vary their quotes,
-capitals, accents, dashes, apostrophes, invisible characters, spacing, comments and line endings. Generated tables
-are also damaged, and have to be refused at the damaged line. Other tests go through all of Unicode's
-cased letters, dashes, quotation marks and invisible characters, and one checks every character
-against the list of apostrophes. Advice on generated logs is compared
-with the model too, and each plan is added to its log, which then has to lose just the asked layers.
-Logs that declare only by name are run again with comments and blank lines added, and the same steps
-have to be accepted. The model's comments name substances among stray quotes, punctuation and near
-misses, and have to get exactly its warnings. Generated steps are also joined onto the ends of
-comments, and each has to get a warning.
+Besides examples, the whole command is compared with a separate plain model. Its generated tables have
+up to four rows and columns in any order, and its logs have sixteen kinds of malformed line, declare
+by lines and by name, and are drawn with and without `register` steps. Both vary their quotes,
+capitals, accents, dashes, apostrophes, invisible characters, spacing, comments and line endings.
+Generated tables are also damaged, and have to be refused at the damaged line. Other tests go through
+all of Unicode's cased letters, dashes, quotation marks and invisible characters, and one checks every
+character against the list of apostrophes. Advice on generated logs is compared with the model too,
+and each plan is added to its log, which then has to lose just the asked layers. Logs that declare
+only by name are run again with comments and blank lines added, and the same steps have to be
+accepted. The model's comments name substances among stray quotes, punctuation and near misses, and
+have to get exactly its warnings. Generated steps are also joined onto the ends of comments, and each
+has to get a warning.
 
-A log of 300,000 steps takes under a second, with advice or without. A step takes time in proportion
-to the layers on its own joint, so piling 10,000 on a single joint takes about as long.
+A log of 300,000 steps takes under a second, with advice or without, and about a second if each has a
+comment. A step takes time in proportion to the layers on its own joint, so piling 10,000 on a single
+joint takes about as long.
