@@ -248,7 +248,7 @@ jobs, and a few others, are only tested, as the next section says.
   can't be written, the errors are lost, and only the report's counts and the exit code show them.
 - Only an accepted step gets a warning. It gets one, after its line's number, exactly when the search
   of its comment finds something. That search is only tested.
-- What a step's comment says doesn't affect whether the step is accepted, or the layers that it
+- What a well-formed step's comment says doesn't affect whether it's accepted, or the layers that it
   leaves. A warning isn't counted as an error, so it changes neither standard output nor the exit code.
 - The report that's printed has every joint under its specimen, with all of its remaining layers,
   newest first. The current consolidant is the layer with the highest line number.

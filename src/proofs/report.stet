@@ -27,8 +27,9 @@ pub proof fn reads_one_way(some_names: [Name], others: [Name]) {
   require list_of(some_names) == list_of(others)
   claim some_names.map(name => name.spelling) == others.map(name => name.spelling)
 
+  // Both lists begin with a name that ends at the same place, so what's left is the same too.
   starts_with_first(some_names)
-  starts_with_first(others)
+  starts_with_first(others)  // The prover finds this one by itself.
   same_first(
     some_names[0].spelling,
     after_first(some_names),
