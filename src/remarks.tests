@@ -11,15 +11,22 @@ pub data Remark {
   carriers: List<Int> = [],
 }
 
-// A word that means nothing comes between phrases, so that two of them can't make a third.
+// A word that means nothing comes between phrases, so that two of them can't make a third. It can't
+// be `dissolving`, which is a solvent here, since it may follow the resin `in`.
 pub fn Remark.new(edit pen: Pen) -> Remark {
-  var remark = Remark {}
+  var remark = Remark { text: pen.pick(["", "", "", " dissolving 1, 2, 3"]) }
   for _ in 0..pen.below(4) {
     remark.text.add(pen.space() + pen.pick(["", "", "(", "\""]))
     if pen.below(2) == 0 { remark.add_phrase(edit pen) } else { remark.add_near_miss(edit pen) }
     remark.text.add(pen.pick(["", "", "", ",", ".", ";", ":", "!", "?", ")", "\""]) + pen.space())
     remark.text.add(pen.pick([
-      "no", "5%", "a 5\" crack", "\"x\"", "#12", "'x", "dissolving 1, 2, 3",
+      "no",
+      "5%",
+      "a 5\" crack",
+      "\"x\"",
+      "#12",
+      "'x",
+      "so dissolving 1, 2, 3",
     ]))
   }
 
