@@ -1,14 +1,6 @@
 import ./samples
 
-// Takes steps that are all valid, and numbers their lines from 1.
-fn after_steps(lines: [Str]) -> Joints {
-  var joints = Joints.new()
-  for index, line in lines {
-    expect joints.record(index + 1, samples.step(line), samples.grid()).is_empty()
-  }
-
-  joints
-}
+fn after_steps(lines: [Str]) -> Joints { samples.sound_book_of(lines).joints }
 
 fn Joints.lines_on(self, specimen: Str, joint: Str) -> List<Int> {
   @layers((Name(specimen).key, Name(joint).key)).map(layer => layer.line)

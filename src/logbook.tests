@@ -1,21 +1,17 @@
-import ./samples
+import ./samples { book_of, sound_book_of }
 
+// Reads one more line, and returns its errors.
 fn Logbook.errors(edit self, line: [u8]) -> List<Text> { @read_line(line, samples.grid()).errors }
 
 test "blank, comment and malformed lines count toward a layer's line number" {
-  var book = Logbook.new()
-  for line in ["", "# Monday", "T-1 jaw", "T-1 jaw apply B-72"] { _ = book.errors(line) }
+  var book = book_of(["", "# Monday", "T-1 jaw", "T-1 jaw apply B-72"])
   expect book.errors("T-1 jaw wash with acetone")
     == ["rejected: T-1, jaw: acetone would dissolve the B-72 from line 4, which isn't declared"]
   expect (book.lines_read, book.accepted, book.rejected, book.malformed) == (5, 1, 1, 1)
 }
 
 test "a step gets an error for each thing that's wrong with it" {
-  var book = Logbook.new()
-  for resin in ["B-72", "shellac", "epoxy"] {
-    expect book.errors("T-1 jaw apply {resin}").is_empty()
-  }
-
+  var book = sound_book_of(["T-1 jaw apply B-72", "T-1 jaw apply shellac", "T-1 jaw apply epoxy"])
   expect not book.has_errors()
   expect book.errors("T-1 jaw apply PVAc in acetone dissolving 3, 9") == [
     "rejected: T-1, jaw: the table has no resin called PVAc",
@@ -30,8 +26,7 @@ test "a step gets an error for each thing that's wrong with it" {
 }
 
 test "a malformed step leaves its layers for a later step to meet" {
-  var book = Logbook.new()
-  expect book.errors("T-1 jaw apply B-72").is_empty()
+  var book = sound_book_of(["T-1 jaw apply B-72"])
   expect book.errors("T-1 jaw wash with acetone dissolving 1 twice")
     == ["malformed: expected the line number of a layer, but found 'twice'"]
   expect book.has_errors()
@@ -43,16 +38,14 @@ test "a damaged step is accepted or reported" (position: u8, new_byte: u8?) {
   index = Int(position) % line.size
   if new_byte is some(byte) { line[index] = byte } else { line.truncate(index) }
 
-  var book = Logbook.new()
-  for _ in 0..2 { expect book.errors("T-1 \"left jaw\" apply B-72").is_empty() }
+  var book = sound_book_of(["T-1 \"left jaw\" apply B-72", "T-1 \"left jaw\" apply B-72"])
   errors = book.errors(line)
   expect line.is_empty() or (book.accepted == 3) == errors.is_empty()
 }
 
 // Whether a wash that's written with the second names meets a layer put on with the first.
 fn is_same_joint(first: Str, second: Str) -> Bool {
-  var book = Logbook.new()
-  expect book.errors("{first} apply B-72").is_empty()
+  var book = sound_book_of(["{first} apply B-72"])
   errors = book.errors("{second} wash with acetone")
   errors.any(error => error.ends_with("the B-72 from line 1, which isn't declared"))
 }
@@ -69,16 +62,15 @@ test "Turkish capitals don't hide a joint's layers" {
 }
 
 test "a name in curly or single quotes isn't taken for a new joint" {
-  var book = Logbook.new()
-  expect book.errors("T-1 \"jaw\" apply B-72").is_empty()
+  var book = sound_book_of(["T-1 \"jaw\" apply B-72"])
   joint = each("\u{201c}jaw\u{201d}", "'jaw'")
   expect book.errors("T-1 {joint} wash with acetone")
     == ["malformed: put a name in straight double quotes, as {joint} starts with another kind"]
 }
 
 test "registering a joint that exists names its first accepted step" {
-  var book = Logbook.new()
-  expect not book.errors("T-1 m1 apply PVAc").is_empty()
+  var book = book_of(["T-1 m1 apply PVAc"])
+  expect book.rejected == 1
   expect book.errors("T-1 M1 {each("register", "apply B-72", "wash with water")}").is_empty()
   expect book.errors("T-1 m1 apply epoxy").is_empty()
   expect book.errors("t-1 m1 register")
@@ -87,8 +79,7 @@ test "registering a joint that exists names its first accepted step" {
 }
 
 test "a register step's line can't be declared" {
-  var book = Logbook.new()
-  expect book.errors("T-1 jaw register").is_empty()
+  var book = sound_book_of(["T-1 jaw register"])
   expect book.errors("T-1 jaw wash with acetone dissolving 1")
     == ["rejected: T-1, jaw: line 1 is declared, but the joint has no layer from that line"]
 }
@@ -96,8 +87,7 @@ test "a register step's line can't be declared" {
 test "after a register, a step on a joint that doesn't exist is rejected, and makes none" {
   (specimen, joint) = each(("T-1", "jwa"), ("T-2", "jaw"), ("\u{422}-1", "jaw"))
   action = each("wash with acetone", "apply epoxy", "apply epoxy in acetone")
-  var book = Logbook.new()
-  for line in ["T-1 jaw register", "T-1 jaw apply B-72"] { expect book.errors(line).is_empty() }
+  var book = sound_book_of(["T-1 jaw register", "T-1 jaw apply B-72"])
   for _ in 0..2 {
     expect book.errors("{specimen} {joint} {action}")
       == ["rejected: {specimen}, {joint}: this joint isn't registered"]
@@ -108,8 +98,7 @@ test "after a register, a step on a joint that doesn't exist is rejected, and ma
 }
 
 test "an unregistered joint's error comes first, and then those of a bare joint" {
-  var book = Logbook.new()
-  for line in ["T-1 jaw register", "T-1 jaw apply B-72"] { expect book.errors(line).is_empty() }
+  var book = sound_book_of(["T-1 jaw register", "T-1 jaw apply B-72"])
   expect book.errors("T-1 jwa apply PVAc in toluene dissolving 2") == [
     "rejected: T-1, jwa: this joint isn't registered",
     "rejected: T-1, jwa: the table has no resin called PVAc",
@@ -120,8 +109,7 @@ test "an unregistered joint's error comes first, and then those of a bare joint"
 }
 
 test "a joint from before the first register keeps its layers, and stays usable" {
-  var book = Logbook.new()
-  for line in ["T-1 jaw apply B-72", "T-2 rib register"] { expect book.errors(line).is_empty() }
+  var book = sound_book_of(["T-1 jaw apply B-72", "T-2 rib register"])
   expect book.errors("T-1 jaw wash with acetone")
     == ["rejected: T-1, jaw: acetone would dissolve the B-72 from line 1, which isn't declared"]
   expect book.errors("T-1 jaw wash with acetone dissolving 1").is_empty()
@@ -130,15 +118,13 @@ test "a joint from before the first register keeps its layers, and stays usable"
 
 test "a rejected or malformed register neither starts the checking nor ends it" {
   first = each("apply B-72", "register")
-  var book = Logbook.new()
-  expect book.errors("T-1 jaw {first}").is_empty()
+  var book = sound_book_of(["T-1 jaw {first}"])
   expect book.errors(each("T-1 jaw register", "T-1 rib register dissolving 1")).size == 1
   expect book.errors("T-1 rib apply epoxy").is_empty() == (first != "register")
 }
 
 test "a name is refused while its resin has two layers, and works again once it has one" {
-  var book = Logbook.new()
-  for resin in ["B-72", "epoxy", "B-72"] { expect book.errors("T-1 jaw apply {resin}").is_empty() }
+  var book = sound_book_of(["T-1 jaw apply B-72", "T-1 jaw apply epoxy", "T-1 jaw apply B-72"])
   expect book.errors("T-1 jaw wash with acetone dissolving b-72") == [
     "rejected: T-1, jaw: acetone would dissolve the B-72 from line 1, which isn't declared",
     "rejected: T-1, jaw: acetone would dissolve the B-72 from line 3, which isn't declared",

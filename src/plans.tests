@@ -1,14 +1,9 @@
-import ./logbook { Logbook }
 import ./requests { LineList }
 import ./samples
 
 // Returns the plan, or else a line for each reason that there's none.
 fn advise(list: LineList, log: [Str]) -> Text {
-  var book = Logbook.new()
-  for line in log {
-    expect book.read_line(line, samples.grid()).errors.is_empty()
-  }
-
+  book = samples.sound_book_of(log)
   plan = make(book.joints, Request(list), samples.grid()) catch NoPlan(e) {
     return e.refusals.flat_map(each => each.reasons.map(why => "{each.line}: {why}")).join("\n")
   }
@@ -42,11 +37,7 @@ test "only the lines that can't be taken off are explained, in rising order acro
 
 test "a layer that a usable wash removes isn't in the way" {
   grid = samples.table_of("resin a b\nx yes no\ny ? yes\nz yes no")
-  var book = Logbook.new()
-  for resin in ["x", "y", "z"] {
-    expect book.read_line("T-1 jaw apply {resin}", grid).errors.is_empty()
-  }
-
+  book = samples.sound_book_of(["T-1 jaw apply x", "T-1 jaw apply y", "T-1 jaw apply z"], grid)
   reasons: Reasons = Frozen.of(["a would also dissolve the z from line 3"])
   expect make(book.joints, Request("1,2"), grid) fails NoPlan {
     refusals: [Refusal { line: "1", reasons }],

@@ -1,11 +1,7 @@
 import unicode
 import ./samples
 
-fn report_of(lines: [Str]) -> Text {
-  var book = Logbook.new()
-  for line in lines { _ = book.read_line(line, samples.grid()) }
-  render(book)
-}
+fn report_of(lines: [Str]) -> Text { render(samples.book_of(lines)) }
 
 test "joints are grouped by specimen, under their first spellings, with the newest layer first" {
   expect report_of([
@@ -96,8 +92,7 @@ test "a list of safe solvents reads back as just those solvents" (columns: List<
   }
 
   grid = samples.table_of("{heading}\n{row}")
-  var book = Logbook.new()
-  _ = book.read_line("T-1 jaw apply shellac", grid)
+  book = samples.sound_book_of(["T-1 jaw apply shellac"], grid)
   lists = render(book, grid).lines().filter_map(line => line.strip_prefix("    safe solvents: "))
   expect lists.flat_map(list => names_in(list)) == safe
 }

@@ -1,5 +1,6 @@
 // Values that the tests of several modules share.
 import unicode
+import ./logbook { Logbook }
 import ./solubility { Table }
 import ./steps { Step }
 
@@ -16,6 +17,20 @@ pub fn table_of(text: Str) -> Table { solubility.parse(text.lines().map(line => 
 pub fn grid() -> Table { table_of(table_text) }
 
 pub fn step(line: Str) -> Step { steps.parse(line) else panic("the line has no step") }
+
+// A new logbook that has read these lines, whether or not they have errors.
+pub fn book_of(lines: [Str], against: Table = grid()) -> Logbook {
+  var book = Logbook.new()
+  for line in lines { _ = book.read_line(line, against) }
+  book
+}
+
+// The same, for a test that relies on every step being accepted.
+pub fn sound_book_of(lines: [Str], against: Table = grid()) -> Logbook {
+  book = book_of(lines, against)
+  expect not book.has_errors()
+  book
+}
 
 // Every character that has this Unicode property.
 pub fn chars_with(property: Str) -> List<Char> {

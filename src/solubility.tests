@@ -1,4 +1,4 @@
-fn table_of(text: Str) -> Table { parse(text.lines().map(line => copy line.bytes)) }
+import ./samples { table_of }
 
 const sample = """
   # From the lab's own trials
