@@ -3,59 +3,76 @@ import server/scenarios { CommandResult, run_command, write_file }
 import ./charts { Answers, Chart, Damage }
 import ./model { Coats, Entry, Model, NamedStep, Registrations }
 import ./pen { Pen }
-import ./samples
 import ./words
 
+// The table for every example of the whole command, unless it's about the table itself. Unlike the
+// one in samples.tests, it has names that need quotes, and a solvent whose capitals have to be
+// kept.
+const lab_table = """
+  resin            acetone  ethanol  "White Spirit"  water
+  "Paraloid B-72"  yes      yes      no              no
+  "Butvar B-98"    no       yes      no              no
+  epoxy            no       no       no              no
+  shellac          ?        yes      no              no
+  wax              no       no       yes             no
+  "hide glue"      no       ?        no              yes
+
+  """
+
+const warning_text = "warning: the comment may hide a solvent or a step, and isn't checked"
+
+// Runs the scene on a simulated machine that has the real main, and the lab's table in table.txt.
 fn with_tool(scene: fn()) {
-  scenarios.run(main, autostart: false, files: [("table", samples.table_text)], scene)
+  scenarios.run(main, autostart: false, files: [("table.txt", lab_table)], scene)
+}
+
+// Gives the log as a file and as standard input. Errors are expected under the file's name.
+fn expect_run(options: Str, log: Str, expected: CommandResult, table_text: Str = lab_table) {
+  with_tool(() => {
+    write_file("table.txt", table_text)
+    write_file("log.txt", log)
+    expect run_command("{options} table.txt log.txt") == expected
+    expect run_command("table.txt {options}", input: log)
+      == CommandResult { ..expected, stderr: expected.stderr.replace("log.txt", "<stdin>") }
+  })
 }
 
 const epoxy_report = "Specimen T-1\n  jaw: current consolidant epoxy\n    line 1: epoxy\n\n"
 
 test "a sound log exits with 0, from a file or from standard input" with scenarios {
   log = each("T-1 jaw apply epoxy", "\u{feff}T-1 jaw apply epoxy\r\n\r\n")
-  expected = CommandResult { stdout: "{epoxy_report}1 step accepted, 0 rejected, 0 malformed\n" }
-  with_tool(() => {
-    write_file("log", log)
-    expect run_command("table log") == expected
-    expect run_command("table", input: log) == expected
-  })
+  stdout = "{epoxy_report}1 step accepted, 0 rejected, 0 malformed\n"
+  expect_run("", log, CommandResult { stdout })
 }
 
 test "a byte-order mark in the middle of a log doesn't turn a comment into a step" with scenarios {
-  second_file = each("\u{feff}# Tomorrow, apply B-72\n", "\u{feff}# Second day\n")
-  with_tool(() => {
-    expect run_command("table", input: "T-1 jaw apply epoxy\n{second_file}")
-      == CommandResult { stdout: "{epoxy_report}1 step accepted, 0 rejected, 0 malformed\n" }
-  })
+  second_file = each("\u{feff}# Tomorrow, apply shellac\n", "\u{feff}# Second day\n")
+  stdout = "{epoxy_report}1 step accepted, 0 rejected, 0 malformed\n"
+  expect_run("", "T-1 jaw apply epoxy\n{second_file}", CommandResult { stdout })
 }
 
 test "an undeclared layer's error names both lines, and the log is read to its end" with scenarios {
-  with_tool(() => {
-    write_file("log", "T-1 jaw apply B-72\nT-1 jaw wash with acetone\nT-1 jaw apply epoxy\n")
-    expect run_command("table log") == CommandResult {
-      exit_code: 1,
-      stderr: "log:2: rejected: T-1, jaw: acetone would dissolve the B-72 from line 1, which isn't declared\n",
-      stdout: """
-        Specimen T-1
-          jaw: current consolidant epoxy
-            line 3: epoxy
-            line 1: B-72
+  log = "T-1 jaw apply shellac\nT-1 jaw wash with ethanol\nT-1 jaw apply epoxy\n"
+  expect_run("", log, CommandResult {
+    exit_code: 1,
+    stderr: "log.txt:2: rejected: T-1, jaw: ethanol would dissolve the shellac from line 1, which isn't declared\n",
+    stdout: """
+      Specimen T-1
+        jaw: current consolidant epoxy
+          line 3: epoxy
+          line 1: shellac
 
-        2 steps accepted, 1 rejected, 0 malformed
+      2 steps accepted, 1 rejected, 0 malformed
 
-        """,
-    }
+      """,
   })
 }
 
 test "a malformed step exits with 1" with scenarios {
-  with_tool(() => {
-    expect run_command("table", input: "T-1 jaw apply epoxy\nT-1 jaw apply\n") == CommandResult {
-      exit_code: 1,
-      stderr: "<stdin>:2: malformed: expected a resin, but the line ends\n",
-      stdout: "{epoxy_report}1 step accepted, 0 rejected, 1 malformed\n",
-    }
+  expect_run("", "T-1 jaw apply epoxy\nT-1 jaw apply\n", CommandResult {
+    exit_code: 1,
+    stderr: "log.txt:2: malformed: expected a resin, but the line ends\n",
+    stdout: "{epoxy_report}1 step accepted, 0 rejected, 1 malformed\n",
   })
 }
 
@@ -70,7 +87,7 @@ test "a bad table or a missing file exits with 2, and gives no report" with scen
       stderr: "short:2: expected 1 answer after epoxy, but found 0\n",
     }
 
-    for arguments in ["lost", "table lost"] {
+    for arguments in ["lost", "table.txt lost"] {
       expect run_command(arguments)
         == CommandResult { exit_code: 2, stderr: "adhesive-log: lost: no such file or folder\n" }
     }
@@ -88,17 +105,6 @@ test "the help gives the grammar and the options" with scenarios {
   })
 }
 
-fn expect_run(log: Str, expected: CommandResult) {
-  with_tool(() => {
-    write_file(
-      "table.txt",
-      "resin acetone ethanol water\n\"Paraloid B-72\" yes yes no\nepoxy no no no\n",
-    )
-    write_file("log.txt", log)
-    expect run_command("table.txt log.txt") == expected
-  })
-}
-
 test "a mistyped joint is refused once the log registers" with scenarios {
   log = """
     H-1 jaw register
@@ -106,7 +112,7 @@ test "a mistyped joint is refused once the log registers" with scenarios {
     H-1 jwa wash with acetone
 
     """
-  expect_run(log, CommandResult {
+  expect_run("", log, CommandResult {
     exit_code: 1,
     stderr: "log.txt:3: rejected: H-1, jwa: this joint isn't registered\n",
     stdout: """
@@ -131,7 +137,7 @@ test "a look-alike letter, a lost accent or another specimen isn't registered" w
     h\u{2011}1 CÔTE apply epoxy
 
     """
-  expect_run(log, CommandResult {
+  expect_run("", log, CommandResult {
     exit_code: 1,
     stderr: """
       log.txt:3: rejected: \u{41d}-1, côte: this joint isn't registered
@@ -161,7 +167,7 @@ test "M1 and m1 can't both be registered" with scenarios {
     H-1 lower-m1 apply epoxy
 
     """
-  expect_run(log, CommandResult {
+  expect_run("", log, CommandResult {
     exit_code: 1,
     stderr: "log.txt:3: rejected: H-1, m1: this joint already exists, as M1 from line 1\n",
     stdout: """
@@ -187,7 +193,7 @@ test "an old log can start registering at its end" with scenarios {
     H-1 femur apply epoxy
 
     """
-  expect_run(log, CommandResult {
+  expect_run("", log, CommandResult {
     exit_code: 1,
     stderr: "log.txt:6: rejected: H-1, femur: this joint isn't registered\n",
     stdout: """
@@ -213,7 +219,7 @@ test "a register that's refused doesn't start the checking" with scenarios {
     H-1 femur apply epoxy
 
     """
-  expect_run(log, CommandResult {
+  expect_run("", log, CommandResult {
     exit_code: 1,
     stderr: """
       log.txt:2: rejected: H-1, jaw: this joint already exists, as jaw from line 1
@@ -240,7 +246,7 @@ test "register is a keyword in any case, and can be a joint's name" with scenari
     H-1 register apply epoxy
     h-1 "left femur" apply "Paraloid B-72" in ethanol
     """
-  expect_run(log, CommandResult {
+  expect_run("", log, CommandResult {
     stdout: """
       Specimen H-1
         Left Femur: current consolidant Paraloid B-72
@@ -263,7 +269,7 @@ test "the line that registered a joint can't be declared" with scenarios {
     H-1 jaw wash with acetone dissolving 1
 
     """
-  expect_run(log, CommandResult {
+  expect_run("", log, CommandResult {
     exit_code: 1,
     stderr: "log.txt:2: rejected: H-1, jaw: line 1 is declared, but the joint has no layer from that line\n",
     stdout: """
@@ -282,7 +288,7 @@ test "without a register, a mistyped joint still passes as a new one" with scena
     H-1 jwa wash with acetone
 
     """
-  expect_run(log, CommandResult {
+  expect_run("", log, CommandResult {
     stdout: """
       Specimen H-1
         jaw: current consolidant Paraloid B-72
@@ -292,28 +298,6 @@ test "without a register, a mistyped joint still passes as a new one" with scena
       2 steps accepted, 0 rejected, 0 malformed
 
       """,
-  })
-}
-
-const bench_table = """
-  resin acetone ethanol "White Spirit" water
-  "Paraloid B-72" yes yes no no
-  "Butvar B-98" no yes no no
-  epoxy no no no no
-  shellac ? yes no no
-  wax no no yes no
-  "hide glue" no ? no yes
-
-  """
-
-// Gives the log as a file and as standard input. Errors are expected under the file's name.
-fn expect_at_bench(option: Str, log: Str, expected: CommandResult, table_text: Str = bench_table) {
-  with_tool(() => {
-    write_file("table.txt", table_text)
-    write_file("log.txt", log)
-    expect run_command("{option} table.txt log.txt") == expected
-    expect run_command("table.txt {option}", input: log)
-      == CommandResult { ..expected, stderr: expected.stderr.replace("log.txt", "<stdin>") }
   })
 }
 
@@ -327,7 +311,7 @@ test "--safe adds a line to each joint" with scenarios {
     H-2 skull register
 
     """
-  expect_at_bench("--safe", log, CommandResult {
+  expect_run("--safe", log, CommandResult {
     stdout: """
       Specimen H-1
         jaw: current consolidant epoxy
@@ -359,11 +343,10 @@ test "a log with a rejected or a malformed line gets no advice" with scenarios {
     ),
     ("H-1 jaw apply", "malformed: expected a resin, but the line ends"),
   )
-  expect_at_bench(
-    option,
-    "H-1 jaw register\n{line}\n{each("", "H-1 jaw apply wax\n")}",
-    CommandResult { exit_code: 1, stderr: "log.txt:2: {error}\nno advice: the log has errors\n" },
-  )
+  expect_run(option, "H-1 jaw register\n{line}\n{each("", "H-1 jaw apply wax\n")}", CommandResult {
+    exit_code: 1,
+    stderr: "log.txt:2: {error}\nno advice: the log has errors\n",
+  })
 }
 
 test "--remove prints washes, of which one may clear the way for another" with scenarios {
@@ -375,7 +358,7 @@ test "--remove prints washes, of which one may clear the way for another" with s
     h-204 "Left Femur" apply "hide glue" in water
 
     """
-  expect_at_bench("--remove 3,2,5", log, CommandResult {
+  expect_run("--remove 3,2,5", log, CommandResult {
     stdout: """
 
       H-204 "left femur" wash with water dissolving 5
@@ -395,7 +378,7 @@ test "a plan follows the report's order, and quotes only what the log needs" wit
     "#12" jaw apply "Paraloid B-72" in acetone
     "#12" tooth apply wax  # for the mould
     """
-  expect_at_bench("--remove 6,2,5,3,4,2,7", log, CommandResult {
+  expect_run("--remove 6,2,5,3,4,2,7", log, CommandResult {
     stdout: """
 
       "#12" jaw wash with acetone dissolving 6
@@ -415,7 +398,7 @@ test "one layer that can't be taken off means no plan for any joint" with scenar
     H-1 rib apply wax
 
     """
-  expect_at_bench("--remove 1,3", log, CommandResult {
+  expect_run("--remove 1,3", log, CommandResult {
     exit_code: 1,
     stderr: "no plan: line 1: ethanol would also dissolve the Paraloid B-72 from line 2\n",
   })
@@ -423,7 +406,7 @@ test "one layer that can't be taken off means no plan for any joint" with scenar
 
 test "each solvent that dissolves an asked layer gets its own reasons" with scenarios {
   log = "H-1 jaw apply shellac in ethanol\nH-1 jaw apply \"Paraloid B-72\"\n"
-  expect_at_bench("--remove 2", log, CommandResult {
+  expect_run("--remove 2", log, CommandResult {
     exit_code: 1,
     stderr: """
       no plan: line 2: the table doesn't say whether acetone dissolves the shellac from line 1
@@ -434,7 +417,7 @@ test "each solvent that dissolves an asked layer gets its own reasons" with scen
 }
 
 test "there's no plan for a resin that nothing dissolves" with scenarios {
-  expect_at_bench("--remove 2", "H-1 jaw register\nH-1 jaw apply epoxy\n", CommandResult {
+  expect_run("--remove 2", "H-1 jaw register\nH-1 jaw apply epoxy\n", CommandResult {
     exit_code: 1,
     stderr: "no plan: line 2: no solvent in the table is known to dissolve epoxy\n",
   })
@@ -446,7 +429,7 @@ test "there's no plan for a layer that's already gone" with scenarios {
     H-1 jaw apply "Butvar B-98" in ethanol dissolving 1
 
     """
-  expect_at_bench("--remove 1", log, CommandResult {
+  expect_run("--remove 1", log, CommandResult {
     exit_code: 1,
     stderr: "no plan: line 1: no joint has a layer from that line\n",
   })
@@ -466,7 +449,7 @@ test "both options, a repeated one or a bad list exits with 2, before the log is
     "--remove '1, 2'",
   )
   with_tool(() => {
-    actual = run_command("table {options}", input: "T-1 jaw\n")
+    actual = run_command("table.txt {options}", input: "T-1 jaw\n")
     expect actual.exit_code == 2 and actual.stdout == ""
     expect actual.stderr.contains("--remove") and not actual.stderr.contains("malformed")
   })
@@ -481,7 +464,7 @@ test "a name declares a buried layer, on the step's own joint" with scenarios {
     H-1 jaw wash with ethanol dissolving SHELLAC  # old repair
 
     """
-  expect_at_bench("", log, CommandResult {
+  expect_run("", log, CommandResult {
     stdout: """
       Specimen H-1
         jaw: current consolidant epoxy
@@ -504,7 +487,7 @@ test "a coat can be renewed again and again by its own name" with scenarios {
     H-1 jaw apply "Paraloid B-72" in acetone dissolving "paraloid b-72"
 
     """
-  expect_at_bench("", log, CommandResult {
+  expect_run("", log, CommandResult {
     stdout: """
       Specimen H-1
         jaw: current consolidant Paraloid B-72
@@ -525,7 +508,7 @@ test "a name is refused if the joint has no layer of that resin" with scenarios 
     H-1 jaw wash with water dissolving Glyptal
 
     """
-  expect_at_bench("", log, CommandResult {
+  expect_run("", log, CommandResult {
     exit_code: 1,
     stderr: """
       log.txt:3: rejected: H-1, jaw: shellac is declared, but the joint has no layer of that resin
@@ -555,7 +538,7 @@ test "a name gets the same errors as its layer's line" with scenarios {
     H-1 jaw apply epoxy dissolving {declared}
 
     """
-  expect_at_bench("", log, CommandResult {
+  expect_run("", log, CommandResult {
     exit_code: 1,
     stderr: """
       log.txt:2: rejected: H-1, jaw: the shellac from line 1 is declared, but this step wouldn't dissolve it
@@ -585,7 +568,7 @@ test "a name has to stand alone, and digits in quotes are still lines" with scen
     H-1 jaw wash with ethanol dissolving "1,2"
 
     """
-  expect_at_bench("", log, CommandResult {
+  expect_run("", log, CommandResult {
     exit_code: 1,
     stderr: """
       log.txt:3: malformed: expected the end of the step, but found 'Butvar B-98'
@@ -605,7 +588,7 @@ test "a plan declares by lines, though its log declares by name" with scenarios 
     H-1 jaw apply "Butvar B-98" in water dissolving "hide glue"
 
     """
-  expect_at_bench("--remove 2,3", log, CommandResult {
+  expect_run("--remove 2,3", log, CommandResult {
     stdout: """
 
       H-1 jaw wash with ethanol dissolving 3
@@ -614,14 +597,6 @@ test "a plan declares by lines, though its log declares by name" with scenarios 
       """,
   })
 }
-
-const short_table = """
-  resin acetone ethanol water "white spirit"
-  "Paraloid B-72" yes yes no no
-  epoxy no no no no
-  shellac ? yes no no
-
-  """
 
 test "a wash meets the joint's layers, whichever apostrophe it's written with" with scenarios {
   var log = "H Meckel's apply shellac\n", stderr = ""
@@ -639,7 +614,7 @@ test "a wash meets the joint's layers, whichever apostrophe it's written with" w
     1 step accepted, 10 rejected, 0 malformed
 
     """
-  expect_at_bench("", log, CommandResult { exit_code: 1, stdout, stderr }, short_table)
+  expect_run("", log, CommandResult { exit_code: 1, stdout, stderr })
 }
 
 test "a joint can't be registered again with another apostrophe" with scenarios {
@@ -663,7 +638,7 @@ test "a joint can't be registered again with another apostrophe" with scenarios 
       """,
   }
 
-  expect_at_bench("", log, expected, short_table)
+  expect_run("", log, expected)
 }
 
 test "a plan sees the layers that were logged with another apostrophe" with scenarios {
@@ -673,7 +648,7 @@ test "a plan sees the layers that were logged with another apostrophe" with scen
     no plan: line 1: ethanol would also dissolve the shellac from line 2
 
     """
-  expect_at_bench("--remove 1", log, CommandResult { exit_code: 1, stderr }, short_table)
+  expect_run("--remove 1", log, CommandResult { exit_code: 1, stderr })
 }
 
 test "--safe quotes a solvent whose name has a comma" with scenarios {
@@ -691,10 +666,8 @@ test "--safe quotes a solvent whose name has a comma" with scenarios {
     1 step accepted, 0 rejected, 0 malformed
 
     """
-  expect_at_bench("--safe", "H jaw apply shellac\n", CommandResult { stdout }, table_text)
+  expect_run("--safe", "H jaw apply shellac\n", CommandResult { stdout }, table_text)
 }
-
-const warning_text = "warning: the comment may hide a solvent or a step, and isn't checked"
 
 test "a comment that may hide a step's solvent gets a warning" with scenarios {
   log = "H jaw apply shellac\nH jaw apply epoxy # {each("2", "5%")} in ethanol\n"
@@ -707,12 +680,7 @@ test "a comment that may hide a step's solvent gets a warning" with scenarios {
     2 steps accepted, 0 rejected, 0 malformed
 
     """
-  expect_at_bench(
-    "",
-    log,
-    CommandResult { stdout, stderr: "log.txt:2: {warning_text}\n" },
-    short_table,
-  )
+  expect_run("", log, CommandResult { stdout, stderr: "log.txt:2: {warning_text}\n" })
 }
 
 test "a step that a comment swallowed gets a warning, and advice is still given" with scenarios {
@@ -721,13 +689,13 @@ test "a step that a comment swallowed gets a warning, and advice is still given"
     Specimen H
       jaw: current consolidant epoxy
         line 2: epoxy
-        safe solvents: acetone, ethanol, water, white spirit
+        safe solvents: acetone, ethanol, White Spirit, water
 
     2 steps accepted, 0 rejected, 0 malformed
 
     """
   expected = CommandResult { stdout, stderr: "log.txt:2: {warning_text}\n" }
-  expect_at_bench("--safe", log, expected, short_table)
+  expect_run("--safe", log, expected)
 }
 
 test "a wash in a comment gets a warning, and a plan is still given" with scenarios {
@@ -737,7 +705,7 @@ test "a wash in a comment gets a warning, and a plan is still given" with scenar
     stderr: "log.txt:1: {warning_text}\n",
   }
 
-  expect_at_bench("--remove 1", log, expected, "resin \"white spirit\" 1,4-dioxane\nwax no yes\n")
+  expect_run("--remove 1", log, expected, "resin \"white spirit\" 1,4-dioxane\nwax no yes\n")
 }
 
 test "other comments get no warning, though they name solvents" with scenarios {
@@ -758,7 +726,7 @@ test "other comments get no warning, though they name solvents" with scenarios {
     4 steps accepted, 0 rejected, 0 malformed
 
     """
-  expect_at_bench("", log, CommandResult { stdout }, short_table)
+  expect_run("", log, CommandResult { stdout })
 }
 
 fn line_numbers(messages: [Str]) -> List<Int> {
@@ -771,8 +739,8 @@ fn lines_with_errors(run: CommandResult) -> Set<Int> {
 
 fn expect_match(take expected: Model) {
   with_tool(() => {
-    write_file("table", expected.table_file())
-    actual = run_command("table", input: expected.log_file())
+    write_file("table.txt", expected.table_file())
+    actual = run_command("table.txt", input: expected.log_file())
     expect actual.stdout == expected.report()
     expect actual.exit_code == if expected.bad_lines.is_empty() { 0 } else { 1 }
 
@@ -814,9 +782,9 @@ test "a log that declares by name matches the model, and comments don't change w
 
   (padded, numbers) = expected.padded_log_file()
   with_tool(() => {
-    write_file("table", expected.table_file())
-    before = run_command("table", input: expected.log_file())
-    after = run_command("table", input: padded)
+    write_file("table.txt", expected.table_file())
+    before = run_command("table.txt", input: expected.log_file())
+    after = run_command("table.txt", input: padded)
     expect lines_with_errors(after)
       == Set.of(lines_with_errors(before).map(line => numbers[line - 1]))
     expect after.stdout.lines().last() == before.stdout.lines().last()
@@ -839,8 +807,8 @@ test "no apply or wash that would be accepted is swallowed by a step's comment i
   }
 
   with_tool(() => {
-    write_file("table", sound.table_file())
-    actual = run_command("table", input: joined)
+    write_file("table.txt", sound.table_file())
+    actual = run_command("table.txt", input: joined)
     expect actual.stderr == expected and actual.exit_code == 0
   })
 }
@@ -869,20 +837,20 @@ test "advice matches the model, and a plan that's added to its log does what was
   )
   log = expected.log_file()
   with_tool(() => {
-    write_file("table", expected.table_file())
-    expect run_command("--safe table", input: log)
+    write_file("table.txt", expected.table_file())
+    expect run_command("--safe table.txt", input: log)
       == CommandResult { stdout: expected.report(lists_safe: true), stderr: expected.warnings }
 
     for _ in 0..4 {
       asked = expected.draw_request()
       (stdout, refusals) = expected.removal(asked)
       stderr = expected.warnings + refusals
-      actual = run_command("--remove {asked.map(line => "{line}").join(",")} table", input: log)
+      actual = run_command("--remove {asked.map(line => "{line}").join(",")} table.txt", input: log)
       expect actual
         == CommandResult { exit_code: if refusals == "" { 0 } else { 1 }, stdout, stderr }
       if actual.exit_code != 0 { continue }
 
-      after = run_command("table", input: concat([log, actual.stdout]))
+      after = run_command("table.txt", input: concat([log, actual.stdout]))
       expect after.exit_code == 0
       expect layer_lines(after.stdout) == Set.of(expected.layer_lines()).difference(Set.of(asked))
     }
@@ -895,9 +863,9 @@ test "a damaged table stops the run at its bad line" (answers: Answers, damage: 
   chart = Chart(answers, edit writer, at_least: 1)
   (file, bad_line) = chart.damaged_file(damage, edit writer)
   with_tool(() => {
-    write_file("table", file)
-    actual = run_command("table", input: "T-1 jaw apply paraloid\n")
+    write_file("table.txt", file)
+    actual = run_command("table.txt", input: "T-1 jaw apply paraloid\n")
     expect actual.exit_code == 2 and actual.stdout == ""
-    expect actual.stderr.starts_with("table:{bad_line}: ") and actual.stderr.lines().size == 1
+    expect actual.stderr.starts_with("table.txt:{bad_line}: ") and actual.stderr.lines().size == 1
   })
 }
