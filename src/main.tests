@@ -5,10 +5,9 @@ import ./model { Coats, Entry, Model, NamedStep, Registrations }
 import ./pen { Pen }
 import ./words
 
-// The table for every example of the whole command, unless it's about the table itself. Unlike the
-// one in samples.tests, it has names that need quotes, and a solvent whose capitals have to be
-// kept.
-const lab_table = """
+// Every example of the whole command uses this table, unless it needs an odd one. It differs from
+// that of samples.tests in having names that need quotes, and a solvent with capitals to keep.
+pub const lab_table = """
   resin            acetone  ethanol  "White Spirit"  water
   "Paraloid B-72"  yes      yes      no              no
   "Butvar B-98"    no       yes      no              no
@@ -19,15 +18,15 @@ const lab_table = """
 
   """
 
-const warning_text = "warning: the comment may hide a solvent or a step, and isn't checked"
+pub const warning_text = "warning: the comment may hide a solvent or a step, and isn't checked"
 
 // Runs the scene on a simulated machine that has the real main, and the lab's table in table.txt.
-fn with_tool(scene: fn()) {
+pub fn with_tool(scene: fn()) {
   scenarios.run(main, autostart: false, files: [("table.txt", lab_table)], scene)
 }
 
 // Gives the log as a file and as standard input. Errors are expected under the file's name.
-fn expect_run(options: Str, log: Str, expected: CommandResult, table_text: Str = lab_table) {
+pub fn expect_run(options: Str, log: Str, expected: CommandResult, table_text: Str = lab_table) {
   with_tool(() => {
     write_file("table.txt", table_text)
     write_file("log.txt", log)
@@ -102,202 +101,6 @@ test "the help gives the grammar and the options" with scenarios {
     expect help.contains("SPECIMEN JOINT wash with SOLVENT")
     expect help.contains("SPECIMEN JOINT register") and help.contains("dissolving RESIN")
     expect help.contains("--safe") and help.contains("--remove LINES")
-  })
-}
-
-test "a mistyped joint is refused once the log registers" with scenarios {
-  log = """
-    H-1 jaw register
-    H-1 jaw apply "Paraloid B-72" in acetone
-    H-1 jwa wash with acetone
-
-    """
-  expect_run("", log, CommandResult {
-    exit_code: 1,
-    stderr: "log.txt:3: rejected: H-1, jwa: this joint isn't registered\n",
-    stdout: """
-      Specimen H-1
-        jaw: current consolidant Paraloid B-72
-          line 2: Paraloid B-72 in acetone
-
-      2 steps accepted, 1 rejected, 0 malformed
-
-      """,
-  })
-}
-
-test "a look-alike letter, a lost accent or another specimen isn't registered" with scenarios {
-  log = """
-    H-1 côte register
-    H-1 côte apply "Paraloid B-72"
-    \u{41d}-1 côte wash with acetone
-    H-1 cote apply epoxy
-    H-2 côte wash with water
-    H-1 cote apply epoxy
-    h\u{2011}1 CÔTE apply epoxy
-
-    """
-  expect_run("", log, CommandResult {
-    exit_code: 1,
-    stderr: """
-      log.txt:3: rejected: \u{41d}-1, côte: this joint isn't registered
-      log.txt:4: rejected: H-1, cote: this joint isn't registered
-      log.txt:5: rejected: H-2, côte: this joint isn't registered
-      log.txt:6: rejected: H-1, cote: this joint isn't registered
-
-      """,
-    stdout: """
-      Specimen H-1
-        côte: current consolidant epoxy
-          line 7: epoxy
-          line 2: Paraloid B-72
-
-      3 steps accepted, 4 rejected, 0 malformed
-
-      """,
-  })
-}
-
-test "M1 and m1 can't both be registered" with scenarios {
-  log = """
-    H-1 M1 register
-    H-1 M1 apply "Paraloid B-72"
-    H-1 m1 register
-    H-1 lower-m1 register
-    H-1 lower-m1 apply epoxy
-
-    """
-  expect_run("", log, CommandResult {
-    exit_code: 1,
-    stderr: "log.txt:3: rejected: H-1, m1: this joint already exists, as M1 from line 1\n",
-    stdout: """
-      Specimen H-1
-        M1: current consolidant Paraloid B-72
-          line 2: Paraloid B-72
-        lower-m1: current consolidant epoxy
-          line 5: epoxy
-
-      4 steps accepted, 1 rejected, 0 malformed
-
-      """,
-  })
-}
-
-test "an old log can start registering at its end" with scenarios {
-  log = """
-    H-1 jaw apply "Paraloid B-72"
-    H-1 rib wash with water
-    H-2 skull register
-    H-1 jaw wash with acetone dissolving 1
-    H-1 rib apply epoxy
-    H-1 femur apply epoxy
-
-    """
-  expect_run("", log, CommandResult {
-    exit_code: 1,
-    stderr: "log.txt:6: rejected: H-1, femur: this joint isn't registered\n",
-    stdout: """
-      Specimen H-1
-        jaw: no consolidant
-        rib: current consolidant epoxy
-          line 5: epoxy
-
-      Specimen H-2
-        skull: no consolidant
-
-      5 steps accepted, 1 rejected, 0 malformed
-
-      """,
-  })
-}
-
-test "a register that's refused doesn't start the checking" with scenarios {
-  log = """
-    H-1 jaw wash with water
-    H-1 jaw register
-    H-1 rib register dissolving 1
-    H-1 femur apply epoxy
-
-    """
-  expect_run("", log, CommandResult {
-    exit_code: 1,
-    stderr: """
-      log.txt:2: rejected: H-1, jaw: this joint already exists, as jaw from line 1
-      log.txt:3: malformed: expected the end of the step, but found 'dissolving'
-
-      """,
-    stdout: """
-      Specimen H-1
-        jaw: no consolidant
-        femur: current consolidant epoxy
-          line 4: epoxy
-
-      2 steps accepted, 1 rejected, 1 malformed
-
-      """,
-  })
-}
-
-test "register is a keyword in any case, and can be a joint's name" with scenarios {
-  log = """
-    H-1 "Left Femur" REGISTER  # two pieces
-    H-2 "left femur" register
-    H-1 register register
-    H-1 register apply epoxy
-    h-1 "left femur" apply "Paraloid B-72" in ethanol
-    """
-  expect_run("", log, CommandResult {
-    stdout: """
-      Specimen H-1
-        Left Femur: current consolidant Paraloid B-72
-          line 5: Paraloid B-72 in ethanol
-        register: current consolidant epoxy
-          line 4: epoxy
-
-      Specimen H-2
-        left femur: no consolidant
-
-      5 steps accepted, 0 rejected, 0 malformed
-
-      """,
-  })
-}
-
-test "the line that registered a joint can't be declared" with scenarios {
-  log = """
-    H-1 jaw register
-    H-1 jaw wash with acetone dissolving 1
-
-    """
-  expect_run("", log, CommandResult {
-    exit_code: 1,
-    stderr: "log.txt:2: rejected: H-1, jaw: line 1 is declared, but the joint has no layer from that line\n",
-    stdout: """
-      Specimen H-1
-        jaw: no consolidant
-
-      1 step accepted, 1 rejected, 0 malformed
-
-      """,
-  })
-}
-
-test "without a register, a mistyped joint still passes as a new one" with scenarios {
-  log = """
-    H-1 jaw apply "Paraloid B-72"
-    H-1 jwa wash with acetone
-
-    """
-  expect_run("", log, CommandResult {
-    stdout: """
-      Specimen H-1
-        jaw: current consolidant Paraloid B-72
-          line 1: Paraloid B-72
-        jwa: no consolidant
-
-      2 steps accepted, 0 rejected, 0 malformed
-
-      """,
   })
 }
 
@@ -452,132 +255,6 @@ test "both options, a repeated one or a bad list exits with 2, before the log is
     actual = run_command("table.txt {options}", input: "T-1 jaw\n")
     expect actual.exit_code == 2 and actual.stdout == ""
     expect actual.stderr.contains("--remove") and not actual.stderr.contains("malformed")
-  })
-}
-
-test "a name declares a buried layer, on the step's own joint" with scenarios {
-  log = """
-    # Field jacket 12
-    H-1 jaw apply shellac in ethanol
-    H-1 jaw apply epoxy
-    H-1 rib apply shellac in ethanol
-    H-1 jaw wash with ethanol dissolving SHELLAC  # old repair
-
-    """
-  expect_run("", log, CommandResult {
-    stdout: """
-      Specimen H-1
-        jaw: current consolidant epoxy
-          line 3: epoxy
-        rib: current consolidant shellac
-          line 4: shellac in ethanol
-
-      4 steps accepted, 0 rejected, 0 malformed
-
-      """,
-  })
-}
-
-test "a coat can be renewed again and again by its own name" with scenarios {
-  log = """
-    H-1 jaw register
-    H-1 jaw apply "Paraloid B-72" in acetone
-    H-1 jaw apply "Paraloid B-72" in acetone dissolving "Paraloid B-72"
-
-    H-1 jaw apply "Paraloid B-72" in acetone dissolving "paraloid b-72"
-
-    """
-  expect_run("", log, CommandResult {
-    stdout: """
-      Specimen H-1
-        jaw: current consolidant Paraloid B-72
-          line 5: Paraloid B-72 in acetone
-
-      4 steps accepted, 0 rejected, 0 malformed
-
-      """,
-  })
-}
-
-test "a name is refused if the joint has no layer of that resin" with scenarios {
-  log = """
-    H-1 rib apply shellac in ethanol
-    H-1 jaw apply epoxy
-    H-1 jaw wash with ethanol dissolving shellac
-    H-1 jaw apply wax in "White Spirit" dissolving wax
-    H-1 jaw wash with water dissolving Glyptal
-
-    """
-  expect_run("", log, CommandResult {
-    exit_code: 1,
-    stderr: """
-      log.txt:3: rejected: H-1, jaw: shellac is declared, but the joint has no layer of that resin
-      log.txt:4: rejected: H-1, jaw: wax is declared, but the joint has no layer of that resin
-      log.txt:5: rejected: H-1, jaw: Glyptal is declared, but the joint has no layer of that resin
-
-      """,
-    stdout: """
-      Specimen H-1
-        rib: current consolidant shellac
-          line 1: shellac in ethanol
-        jaw: current consolidant epoxy
-          line 2: epoxy
-
-      2 steps accepted, 3 rejected, 0 malformed
-
-      """,
-  })
-}
-
-test "a name gets the same errors as its layer's line" with scenarios {
-  declared = each("shellac", "1")
-  log = """
-    H-1 jaw apply shellac in ethanol
-    H-1 jaw wash with water dissolving {declared}
-    H-1 jaw wash with acetone dissolving {declared}
-    H-1 jaw apply epoxy dissolving {declared}
-
-    """
-  expect_run("", log, CommandResult {
-    exit_code: 1,
-    stderr: """
-      log.txt:2: rejected: H-1, jaw: the shellac from line 1 is declared, but this step wouldn't dissolve it
-      log.txt:3: rejected: H-1, jaw: the table doesn't say whether acetone dissolves the shellac from line 1
-      log.txt:4: rejected: H-1, jaw: the shellac from line 1 is declared, but this step wouldn't dissolve it
-
-      """,
-    stdout: """
-      Specimen H-1
-        jaw: current consolidant shellac
-          line 1: shellac in ethanol
-
-      1 step accepted, 3 rejected, 0 malformed
-
-      """,
-  })
-}
-
-test "a name has to stand alone, and digits in quotes are still lines" with scenarios {
-  log = """
-    H-1 jaw apply shellac in ethanol
-    H-1 jaw apply "Butvar B-98"
-    H-1 jaw wash with ethanol dissolving shellac "Butvar B-98"
-    H-1 jaw wash with ethanol dissolving shellac 2
-    H-1 jaw wash with ethanol dissolving 1, "Butvar B-98"
-    H-1 jaw wash with ethanol dissolving 0
-    H-1 jaw wash with ethanol dissolving "1,2"
-
-    """
-  expect_run("", log, CommandResult {
-    exit_code: 1,
-    stderr: """
-      log.txt:3: malformed: expected the end of the step, but found 'Butvar B-98'
-      log.txt:4: malformed: expected the end of the step, but found '2'
-      log.txt:5: malformed: expected the line number of a layer, but found 'Butvar B-98'
-      log.txt:6: malformed: expected the line number of a layer, but found '0'
-
-      """,
-    stdout: "Specimen H-1\n  jaw: no consolidant\n\n3 steps accepted, 0 rejected, 4 malformed\n",
   })
 }
 
