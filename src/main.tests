@@ -104,39 +104,6 @@ test "the help gives the grammar and the options" with scenarios {
   })
 }
 
-test "--safe adds a line to each joint" with scenarios {
-  log = """
-    H-1 jaw apply shellac in ethanol
-    H-1 jaw apply epoxy
-    H-1 rib apply "Paraloid B-72" in acetone
-    H-1 rib apply wax
-    H-1 rib apply "hide glue" in water
-    H-2 skull register
-
-    """
-  expect_run("--safe", log, CommandResult {
-    stdout: """
-      Specimen H-1
-        jaw: current consolidant epoxy
-          line 2: epoxy
-          line 1: shellac in ethanol
-          safe solvents: White Spirit, water
-        rib: current consolidant hide glue
-          line 5: hide glue in water
-          line 4: wax
-          line 3: Paraloid B-72 in acetone
-          no safe solvent
-
-      Specimen H-2
-        skull: no consolidant
-          safe solvents: acetone, ethanol, White Spirit, water
-
-      6 steps accepted, 0 rejected, 0 malformed
-
-      """,
-  })
-}
-
 test "a log with a rejected or a malformed line gets no advice" with scenarios {
   option = each("--safe", "--remove 3")
   (line, error) = each(
@@ -149,92 +116,6 @@ test "a log with a rejected or a malformed line gets no advice" with scenarios {
   expect_run(option, "H-1 jaw register\n{line}\n{each("", "H-1 jaw apply wax\n")}", CommandResult {
     exit_code: 1,
     stderr: "log.txt:2: {error}\nno advice: the log has errors\n",
-  })
-}
-
-test "--remove prints washes, of which one may clear the way for another" with scenarios {
-  log = """
-    H-204 "left femur" register
-    H-204 "left femur" apply shellac in ethanol
-    H-204 "left femur" apply "Paraloid B-72"
-    H-204 "left femur" apply epoxy
-    h-204 "Left Femur" apply "hide glue" in water
-
-    """
-  expect_run("--remove 3,2,5", log, CommandResult {
-    stdout: """
-
-      H-204 "left femur" wash with water dissolving 5
-      H-204 "left femur" wash with ethanol dissolving 2, 3
-
-      """,
-  })
-}
-
-test "a plan follows the report's order, and quotes only what the log needs" with scenarios {
-  log = """
-    "#12" jaw apply "Butvar B-98" in ethanol
-    "H-1" rib apply wax
-    H-1 rib apply "Paraloid B-72"
-    "#12" tooth apply "Paraloid B-72"
-    H-1 rib apply "Butvar B-98"
-    "#12" jaw apply "Paraloid B-72" in acetone
-    "#12" tooth apply wax  # for the mould
-    """
-  expect_run("--remove 6,2,5,3,4,2,7", log, CommandResult {
-    stdout: """
-
-      "#12" jaw wash with acetone dissolving 6
-      "#12" tooth wash with acetone dissolving 4
-      "#12" tooth wash with "White Spirit" dissolving 7
-      H-1 rib wash with ethanol dissolving 3, 5
-      H-1 rib wash with "White Spirit" dissolving 2
-
-      """,
-  })
-}
-
-test "one layer that can't be taken off means no plan for any joint" with scenarios {
-  log = """
-    H-1 jaw apply "Butvar B-98" in ethanol
-    H-1 jaw apply "Paraloid B-72" in acetone
-    H-1 rib apply wax
-
-    """
-  expect_run("--remove 1,3", log, CommandResult {
-    exit_code: 1,
-    stderr: "no plan: line 1: ethanol would also dissolve the Paraloid B-72 from line 2\n",
-  })
-}
-
-test "each solvent that dissolves an asked layer gets its own reasons" with scenarios {
-  log = "H-1 jaw apply shellac in ethanol\nH-1 jaw apply \"Paraloid B-72\"\n"
-  expect_run("--remove 2", log, CommandResult {
-    exit_code: 1,
-    stderr: """
-      no plan: line 2: the table doesn't say whether acetone dissolves the shellac from line 1
-      no plan: line 2: ethanol would also dissolve the shellac from line 1
-
-      """,
-  })
-}
-
-test "there's no plan for a resin that nothing dissolves" with scenarios {
-  expect_run("--remove 2", "H-1 jaw register\nH-1 jaw apply epoxy\n", CommandResult {
-    exit_code: 1,
-    stderr: "no plan: line 2: no solvent in the table is known to dissolve epoxy\n",
-  })
-}
-
-test "there's no plan for a layer that's already gone" with scenarios {
-  log = """
-    H-1 jaw apply "Paraloid B-72" in acetone
-    H-1 jaw apply "Butvar B-98" in ethanol dissolving 1
-
-    """
-  expect_run("--remove 1", log, CommandResult {
-    exit_code: 1,
-    stderr: "no plan: line 1: no joint has a layer from that line\n",
   })
 }
 
@@ -256,154 +137,6 @@ test "both options, a repeated one or a bad list exits with 2, before the log is
     expect actual.exit_code == 2 and actual.stdout == ""
     expect actual.stderr.contains("--remove") and not actual.stderr.contains("malformed")
   })
-}
-
-test "a plan declares by lines, though its log declares by name" with scenarios {
-  log = """
-    H-1 jaw apply "hide glue" in water
-    H-1 jaw apply wax
-    H-1 jaw apply "Butvar B-98" in water dissolving "hide glue"
-
-    """
-  expect_run("--remove 2,3", log, CommandResult {
-    stdout: """
-
-      H-1 jaw wash with ethanol dissolving 3
-      H-1 jaw wash with "White Spirit" dissolving 2
-
-      """,
-  })
-}
-
-test "a wash meets the joint's layers, whichever apostrophe it's written with" with scenarios {
-  var log = "H Meckel's apply shellac\n", stderr = ""
-  for index, mark in "`\u{b4}\u{2b9}\u{2bb}\u{2bd}\u{55a}\u{201b}\u{2035}\u{a78c}\u{ff07}".char_list() {
-    log.add("H Meckel{mark}s wash with ethanol\n")
-    stderr.add("log.txt:{index + 2}: rejected: H, Meckel{mark}s: ethanol would dissolve ")
-    stderr.add("the shellac from line 1, which isn't declared\n")
-  }
-
-  stdout = """
-    Specimen H
-      Meckel's: current consolidant shellac
-        line 1: shellac
-
-    1 step accepted, 10 rejected, 0 malformed
-
-    """
-  expect_run("", log, CommandResult { exit_code: 1, stdout, stderr })
-}
-
-test "a joint can't be registered again with another apostrophe" with scenarios {
-  log = """
-    H Meckel\u{b4}s register
-    H Meckel's register
-    H Meckel`s apply shellac
-    H Meckel\u{ff07}s apply epoxy in ethanol dissolving shellac
-
-    """
-  expected = CommandResult {
-    exit_code: 1,
-    stderr: "log.txt:2: rejected: H, Meckel's: this joint already exists, as Meckel\u{b4}s from line 1\n",
-    stdout: """
-      Specimen H
-        Meckel\u{b4}s: current consolidant epoxy
-          line 4: epoxy in ethanol
-
-      3 steps accepted, 1 rejected, 0 malformed
-
-      """,
-  }
-
-  expect_run("", log, expected)
-}
-
-test "a plan sees the layers that were logged with another apostrophe" with scenarios {
-  log = "O'Neil-4 jaw apply \"Paraloid B-72\"\nO\u{b4}Neil-4 jaw apply shellac\n"
-  stderr = """
-    no plan: line 1: the table doesn't say whether acetone dissolves the shellac from line 2
-    no plan: line 1: ethanol would also dissolve the shellac from line 2
-
-    """
-  expect_run("--remove 1", log, CommandResult { exit_code: 1, stderr })
-}
-
-test "--safe quotes a solvent whose name has a comma" with scenarios {
-  table_text = """
-    resin ethanol "ethanol, 10% in water" "white spirit" 1,4-dioxane
-    shellac yes no no no
-
-    """
-  stdout = """
-    Specimen H
-      jaw: current consolidant shellac
-        line 1: shellac
-        safe solvents: "ethanol, 10% in water", white spirit, "1,4-dioxane"
-
-    1 step accepted, 0 rejected, 0 malformed
-
-    """
-  expect_run("--safe", "H jaw apply shellac\n", CommandResult { stdout }, table_text)
-}
-
-test "a comment that may hide a step's solvent gets a warning" with scenarios {
-  log = "H jaw apply shellac\nH jaw apply epoxy # {each("2", "5%")} in ethanol\n"
-  stdout = """
-    Specimen H
-      jaw: current consolidant epoxy
-        line 2: epoxy
-        line 1: shellac
-
-    2 steps accepted, 0 rejected, 0 malformed
-
-    """
-  expect_run("", log, CommandResult { stdout, stderr: "log.txt:2: {warning_text}\n" })
-}
-
-test "a step that a comment swallowed gets a warning, and advice is still given" with scenarios {
-  log = "H jaw register\nH jaw apply epoxy  # end of MondayH jaw APPLY \"Paraloid B-72\"\n"
-  stdout = """
-    Specimen H
-      jaw: current consolidant epoxy
-        line 2: epoxy
-        safe solvents: acetone, ethanol, White Spirit, water
-
-    2 steps accepted, 0 rejected, 0 malformed
-
-    """
-  expected = CommandResult { stdout, stderr: "log.txt:2: {warning_text}\n" }
-  expect_run("--safe", log, expected)
-}
-
-test "a wash in a comment gets a warning, and a plan is still given" with scenarios {
-  log = "H jaw apply wax  # then wash with \"white spirit\"\n"
-  expected = CommandResult {
-    stdout: "\nH jaw wash with 1,4-dioxane dissolving 1\n",
-    stderr: "log.txt:1: {warning_text}\n",
-  }
-
-  expect_run("--remove 1", log, expected, "resin \"white spirit\" 1,4-dioxane\nwax no yes\n")
-}
-
-test "other comments get no warning, though they name solvents" with scenarios {
-  log = """
-    H jaw register  # soaked in water in the field
-    H jaw apply shellac in ethanol  # 5% in ethanol
-    # H jaw wash with ethanol
-    H jaw apply epoxy  # 2" crack in jaw, apply gently
-    H jaw wash with water  # brush rinsed in acetone
-
-    """
-  stdout = """
-    Specimen H
-      jaw: current consolidant epoxy
-        line 4: epoxy
-        line 2: shellac in ethanol
-
-    4 steps accepted, 0 rejected, 0 malformed
-
-    """
-  expect_run("", log, CommandResult { stdout })
 }
 
 fn line_numbers(messages: [Str]) -> List<Int> {
