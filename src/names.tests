@@ -1,4 +1,4 @@
-import ./pen
+import ./model/pen
 import ./samples
 
 test "every dash in Unicode is the same as a hyphen" {
