@@ -72,6 +72,39 @@ test "a malformed step exits with 1" with scenarios {
   })
 }
 
+test "a substance that's missing from the table is rejected, and makes no joint" with scenarios {
+  log = """
+    H rib apply Glyptal
+    H skull wash with toluene
+    H jaw apply epoxy
+    H jaw apply wax in toluene
+
+    """
+  expect_run("", log, CommandResult {
+    exit_code: 1,
+    stderr: """
+      log.txt:1: rejected: H, rib: the table has no resin called Glyptal
+      log.txt:2: rejected: H, skull: the table has no solvent called toluene
+      log.txt:4: rejected: H, jaw: the table has no solvent called toluene
+
+      """,
+    stdout: """
+      Specimen H
+        jaw: current consolidant epoxy
+          line 3: epoxy
+
+      1 step accepted, 3 rejected, 0 malformed
+
+      """,
+  })
+}
+
+test "a short row stops the run, though the log doesn't use it" with scenarios {
+  table_text = "resin acetone water\nepoxy no no\nshellac no\n"
+  stderr = "table.txt:3: expected 2 answers after shellac, but found 1\n"
+  expect_run("", "H jaw apply epoxy\n", CommandResult { exit_code: 2, stderr }, table_text)
+}
+
 test "a bad table or a missing file exits with 2, and gives no report" with scenarios {
   with_tool(() => {
     write_file("empty", "")
@@ -134,4 +167,9 @@ test "both options, a repeated one or a bad list exits with 2, before the log is
     expect actual.exit_code == 2 and actual.stdout == ""
     expect actual.stderr.contains("--remove") and not actual.stderr.contains("malformed")
   })
+}
+
+test "the error for both options says that they don't go together" with scenarios {
+  stderr = "adhesive-log: --safe and --remove can't be given together (see --help)\n"
+  expect_run("--safe --remove 1", "H jaw apply shellac\n", CommandResult { exit_code: 2, stderr })
 }

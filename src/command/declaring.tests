@@ -127,3 +127,33 @@ test "a name has to stand alone, and digits in quotes are still lines" with scen
     stdout: "Specimen H-1\n  jaw: no consolidant\n\n3 steps accepted, 0 rejected, 4 malformed\n",
   })
 }
+
+test "a rejected step's line can't be declared, and a repeated line is harmless" with scenarios {
+  log = """
+    H jaw apply "Paraloid B-72" in acetone
+    H jaw apply epoxy
+    H jaw apply wax
+    H jaw apply shellac in ethanol
+    H jaw wash with ethanol dissolving 1, 4
+    H jaw apply shellac in ethanol dissolving 1 1
+
+    """
+  expect_run("", log, CommandResult {
+    exit_code: 1,
+    stderr: """
+      log.txt:4: rejected: H, jaw: ethanol would dissolve the Paraloid B-72 from line 1, which isn't declared
+      log.txt:5: rejected: H, jaw: line 4 is declared, but the joint has no layer from that line
+
+      """,
+    stdout: """
+      Specimen H
+        jaw: current consolidant shellac
+          line 6: shellac in ethanol
+          line 3: wax
+          line 2: epoxy
+
+      4 steps accepted, 2 rejected, 0 malformed
+
+      """,
+  })
+}

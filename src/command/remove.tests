@@ -44,6 +44,19 @@ test "a plan follows the report's order, and quotes only what the log needs" wit
   })
 }
 
+test "a plan spells a specimen as its first step did, and LINES may have leading zeros"
+    with scenarios {
+  log = "UCMP-7 rib apply epoxy\nH jaw apply wax\nucmp-7 Jaw apply shellac\n"
+  expect_run("--remove 002,03", log, CommandResult {
+    stdout: """
+
+      UCMP-7 Jaw wash with ethanol dissolving 3
+      H jaw wash with "White Spirit" dissolving 2
+
+      """,
+  })
+}
+
 test "one layer that can't be taken off means no plan for any joint" with scenarios {
   log = """
     H-1 jaw apply "Butvar B-98" in ethanol

@@ -52,3 +52,8 @@ test "--safe quotes a solvent whose name has a comma" with scenarios {
     """
   expect_run("--safe", "H jaw apply shellac\n", CommandResult { stdout }, table_text)
 }
+
+test "a log that has only comments gets just the counts" with scenarios {
+  stdout = "0 steps accepted, 0 rejected, 0 malformed\n"
+  expect_run("--safe", "### Field jacket 12\n\n# H jaw apply shellac\n", CommandResult { stdout })
+}

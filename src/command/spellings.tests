@@ -1,6 +1,6 @@
 // Examples of the whole command, on names that are written in more than one way.
 import server/scenarios { CommandResult }
-import ../main { expect_run }
+import ../main { expect_run, lab_table }
 
 test "a wash meets the joint's layers, whichever apostrophe it's written with" with scenarios {
   var log = "H Meckel's apply shellac\n", stderr = ""
@@ -53,4 +53,34 @@ test "a plan sees the layers that were logged with another apostrophe" with scen
 
     """
   expect_run("--remove 1", log, CommandResult { exit_code: 1, stderr })
+}
+
+test "a # or a curly quote can't start a bare name, in files that end lines with CR LF"
+    with scenarios {
+  log = """
+    \u{feff}"#12" jaw apply shellac
+    #12 jaw wash with ethanol dissolving 1
+    "#12" “jaw” wash with ethanol dissolving 1
+    "#12"\tjaw\tapply wax
+
+    """
+  expected = CommandResult {
+    exit_code: 1,
+    stderr: """
+      log.txt:2: malformed: put a space after # to start a comment, or put #12 in quotes
+      log.txt:3: malformed: put a name in straight double quotes, as “jaw” starts with another kind
+
+      """,
+    stdout: """
+      Specimen #12
+        jaw: current consolidant wax
+          line 4: wax
+          line 1: shellac
+
+      2 steps accepted, 0 rejected, 2 malformed
+
+      """,
+  }
+
+  expect_run("", log.replace("\n", "\r\n"), expected, lab_table.replace("\n", "\r\n"))
 }

@@ -16,6 +16,19 @@ test "a comment that may hide a step's solvent gets a warning" with scenarios {
   expect_run("", log, CommandResult { stdout, stderr: "log.txt:2: {warning_text}\n" })
 }
 
+test "a comment's words end at punctuation, and a name with spaces needs no quotes" with scenarios {
+  log = "H jaw apply wax  # thin coat (5% in white spirit), brushed on\n"
+  stdout = """
+    Specimen H
+      jaw: current consolidant wax
+        line 1: wax
+
+    1 step accepted, 0 rejected, 0 malformed
+
+    """
+  expect_run("", log, CommandResult { stdout, stderr: "log.txt:1: {warning_text}\n" })
+}
+
 test "a step that a comment swallowed gets a warning, and advice is still given" with scenarios {
   log = "H jaw register\nH jaw apply epoxy  # end of MondayH jaw APPLY \"Paraloid B-72\"\n"
   stdout = """
