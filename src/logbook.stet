@@ -25,40 +25,42 @@ pub fn Logbook.new() -> Logbook {
 
 pub fn Logbook.has_errors(self) -> Bool { @rejected > 0 or @malformed > 0 }
 
-// What the user is told about one line. The warning is that its comment may hide some work.
-pub data Findings { errors: List<Text> = [], has_warning: Bool = false }
+// What the user is told about one line. Errors leave its step out, and a warning doesn't.
+pub type Findings = nothing | warning(Text) | errors(List<Text>)
+
+const comment_warning = "warning: the comment may hide a solvent or a step, and isn't checked"
 
 pub fn Logbook.read_line(edit self, line: [u8], grid: Table) -> Findings {
   claim @lines_read == old @lines_read + 1
+  claim if result is :errors(errors) { not errors.is_empty() }
 
   // A line with an error is counted, and changes no joint. Only an accepted step changes one.
   claim @rejected + @malformed
-    == old @rejected + old @malformed + if result.errors.is_empty() { 0 } else { 1 }
-  claim @accepted == old @accepted or (@accepted == old @accepted + 1 and result.errors.is_empty())
+    == old @rejected + old @malformed + if result is :errors(_) { 1 } else { 0 }
+  claim @accepted == old @accepted or (@accepted == old @accepted + 1 and result is not :errors(_))
   claim if @accepted == old @accepted { identical(@joints, old @joints) }
 
   // A line that can't be parsed is reported, and only a line without a step is passed over.
   claim if steps.parse(line) fails _ {
-    not result.errors.is_empty() and @malformed == old @malformed + 1
+    result is :errors(_) and @malformed == old @malformed + 1
   } else {
     @malformed == old @malformed
   }
 
-  claim if steps.parse(line) returns none {
-    result.errors.is_empty() and @accepted == old @accepted
-  }
+  claim if steps.parse(line) returns none { result is :nothing and @accepted == old @accepted }
 
   // A valid step is applied under this line's own number, and any other step is reported.
   claim if steps.parse(line) returns some(step) {
     if (old @joints).accepts(step, grid) {
       @accepted == old @accepted + 1 and @joints.is_after_step(old @joints, @lines_read, step)
     } else {
-      not result.errors.is_empty()
+      result is :errors(_)
     }
   }
 
   // Only an accepted step gets a warning, and it does whenever its comment may hide some work.
-  claim result.has_warning
+  claim if result is :warning(text) { text == comment_warning }
+  claim (result is :warning(_))
     == (@accepted > old @accepted
       and steps.parse(line) returns some(step)
       and comments.may_hide_work(step, grid))
@@ -69,7 +71,7 @@ pub fn Logbook.read_line(edit self, line: [u8], grid: Table) -> Findings {
     every layer in layers {
       if grid.effect(solvent, layer.resin) == :dissolves
           and not rules.declares(step, layer, layers) {
-        result.errors.has(undeclared_error(step, solvent, layer))
+        result is :errors(errors) and errors.has(undeclared_error(step, solvent, layer))
       }
     }
   }
@@ -111,28 +113,24 @@ pub fn Logbook.read_line(edit self, line: [u8], grid: Table) -> Findings {
   // Registering leaves every joint's layers as they were, and is refused for a joint that exists.
   claim if steps.parse(line) returns some(step) and step.action is :register {
     (every id: JointId { @joints.layers(id) == (old @joints).layers(id) })
-      and result.errors.is_empty() == not (old @joints).by_id.has(joints.id_of(step))
+      and (result is :errors(_)) == (old @joints).by_id.has(joints.id_of(step))
   }
 
   @lines_read += 1
   parsed = steps.parse(line) catch e {
     @malformed += 1
-    return Findings { errors: ["malformed: {e.reason}"] }
+    return :errors(["malformed: {e.reason}"])
   }
 
-  step = parsed else return Findings {}
+  step = parsed else return :nothing
   objections = @joints.record(@lines_read, step, grid)
   if objections.is_empty() {
     @accepted += 1
-    return Findings { has_warning: comments.may_hide_work(step, grid) }
+    return if comments.may_hide_work(step, grid) { :warning(comment_warning) } else { :nothing }
   }
 
   @rejected += 1
-  Findings {
-    errors: objections.map(
-      objection => "rejected: {step.specimen}, {step.joint}: {explain(objection)}"
-    ),
-  }
+  :errors(objections.map(each => "rejected: {step.specimen}, {step.joint}: {explain(each)}"))
 }
 
 spec fn dissolves_on_purpose(step: Step, joint: Joint, layer: Layer, grid: Table) -> Bool {

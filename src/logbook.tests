@@ -1,7 +1,9 @@
 import ./samples { book_of, sound_book_of }
 
 // Reads one more line, and returns its errors.
-fn Logbook.errors(edit self, line: [u8]) -> List<Text> { @read_line(line, samples.grid()).errors }
+fn Logbook.errors(edit self, line: [u8]) -> List<Text> {
+  if @read_line(line, samples.grid()) is :errors(errors) { errors } else { [] }
+}
 
 test "blank, comment and malformed lines count toward a layer's line number" {
   var book = book_of(["", "# Monday", "T-1 jaw", "T-1 jaw apply B-72"])

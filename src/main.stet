@@ -4,7 +4,7 @@
 // couldn't be checked.
 import cli
 import io
-import ./logbook { Logbook }
+import ./logbook { Findings, Logbook }
 import ./plans { NoPlan }
 import ./report
 import ./requests { LineList, Request }
@@ -34,6 +34,26 @@ Options is cli.Cli {
   table_file as "TABLE", log_file as "LOG", remove as "--remove LINES"
 }
 
+// Errors and warnings share standard error, but only an error changes the exit code. Each has its
+// own function, so that the claims can tell them apart.
+claim never uses io.print_error except [print_error, print_warning, cli.report]
+
+fn print_error(message: Str) {
+  claim io.print_error(message) called and io.print_error.calls.size == 1
+
+  io.print_error(message)
+}
+
+fn print_warning(message: Str) {
+  claim io.print_error(message) called and io.print_error.calls.size == 1
+
+  io.print_error(message)
+}
+
+fn at_line(source: Str, line_number: Int, message: Str) -> Text {
+  "{source}:{line_number}: {message}"
+}
+
 fn read_table(file: cli.File) -> Table {
   var lines = List<List<u8>>()
   io.reader(file.path()).each_line(line => lines.push(copy line))
@@ -42,9 +62,7 @@ fn read_table(file: cli.File) -> Table {
 
 fn read_log(file: cli.File?, grid: Table) -> Logbook {
   claim if succeeds { result.lines_read == check_line.calls.size }
-  claim if succeeds {
-    result.has_errors() == (io.print_error.calls.size > print_warning.calls.size)
-  }
+  claim if succeeds { result.has_errors() == (print_error called) }
 
   source = file?.text() else "<stdin>"
   var book = Logbook.new()
@@ -58,42 +76,41 @@ fn check_line(edit book: Logbook, line: [u8], grid: Table, source: Str) {
 
   claim any Logbook.read_line returned found {
     book.rejected + book.malformed
-      == old book.rejected + old book.malformed + if found.errors.is_empty() { 0 } else { 1 }
+      == old book.rejected + old book.malformed + if found is :errors(_) { 1 } else { 0 }
   }
 
+  claim book.has_errors() == ((old book).has_errors() or print_error called)
+
+  // Each finding is printed once, in order, and nothing else is.
   claim Logbook.read_line.calls.size == 1
   claim any Logbook.read_line(_, given, _) returned found {
     given == line
-      and print_warning.calls.size == (if found.has_warning { 1 } else { 0 })
-      and io.print_error.calls.size == found.errors.size + print_warning.calls.size
+      and (print_error called) == (found is :errors(_))
+      and print_warning.calls.size == (if found is :warning(_) { 1 } else { 0 })
+      and io.print_error.calls.size == messages(found).size
   }
 
   claim before io.print_error(text) {
     any Logbook.read_line returned found {
-      if found.has_warning {
-        text == "{source}:{line_number}: {warning}"
-      } else {
-        found.errors.get(io.print_error.calls.size) is some(error)
-          and text == "{source}:{line_number}: {error}"
-      }
+      messages(found).get(io.print_error.calls.size) is some(message)
+        and text == "{source}:{line_number}: {message}"
     }
   }
 
-  found = book.read_line(line, grid)
-  for error in found.errors { io.print_error("{source}:{book.lines_read}: {error}") }
-  if found.has_warning { print_warning(source, book.lines_read) }
-}
+  match book.read_line(line, grid) {
+    :nothing => {}
+    :warning(warning) => print_warning(at_line(source, book.lines_read, warning))
+    :errors(errors) => for done, error in errors {
+      invariant io.print_error.calls.size == done and print_error.calls.size == done
 
-const warning = "warning: the comment may hide a solvent or a step, and isn't checked"
-
-// Whatever else goes to standard error is an error, so the claims count these calls apart.
-fn print_warning(source: Str, line_number: Int) {
-  io.print_error("{source}:{line_number}: {warning}")
+      print_error(at_line(source, book.lines_read, error))
+    }
+  }
 }
 
 fn print_plan(book: Logbook, request: Request, grid: Table) -> u8 {
   claim if succeeds {
-    result == if io.print_error called { 1 } else { 0 }
+    result == if print_error called { 1 } else { 0 }
   }
 
   claim if io.with_stdout failed _ { fails }
@@ -107,9 +124,7 @@ fn print_plan(book: Logbook, request: Request, grid: Table) -> u8 {
 
   plan = plans.make(book.joints, request, grid) catch e {
     for refusal in e.refusals {
-      for reason in refusal.reasons.value {
-        io.print_error("no plan: line {refusal.line}: {reason}")
-      }
+      for reason in refusal.reasons.value { print_error("no plan: line {refusal.line}: {reason}") }
     }
 
     return 1
@@ -120,9 +135,7 @@ fn print_plan(book: Logbook, request: Request, grid: Table) -> u8 {
 }
 
 fn run(options: Options) -> u8 {
-  claim if succeeds {
-    result <= 1 and (result == 1) == (io.print_error.calls.size > print_warning.calls.size)
-  }
+  claim if succeeds { result <= 1 and (result == 1) == (print_error called) }
 
   claim if succeeds and not options.safe and options.remove is none {
     any read_log returned book { io.printed() == report.render(book).bytes }
@@ -156,7 +169,7 @@ fn run(options: Options) -> u8 {
 
   // A step that was left out may still have been taken, so the record may not match the specimen.
   if (options.safe or options.remove is not none) and book.has_errors() {
-    io.print_error("no advice: the log has errors")
+    print_error("no advice: the log has errors")
     return 1
   }
 
@@ -176,12 +189,20 @@ fn main() -> u8 {
   options = cli.read<Options>("adhesive-log", reject_repeats: true) catch e { return cli.report(e) }
   run(options) catch failure {
     table_name = options.table_file.text()
-    io.print_error(match failure {
+    print_error(match failure {
       BadTable(:empty) => "{table_name}: the table is empty"
-      BadTable(:at_line(line, reason)) => "{table_name}:{line}: {reason}"
+      BadTable(:at_line(line, reason)) => at_line(table_name, line, reason)
       io.Error(e) => "adhesive-log: {e.unquoted()}"
     })
 
     2
+  }
+}
+
+spec fn messages(found: Findings) -> [Text] {
+  match found {
+    :nothing => []
+    :warning(warning) => [warning]
+    :errors(errors) => errors
   }
 }
