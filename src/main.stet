@@ -138,12 +138,12 @@ fn run(options: Options) -> u8 {
   claim if succeeds { result <= 1 and (result == 1) == (print_error called) }
 
   claim if succeeds and not options.safe and options.remove is none {
-    any read_log returned book { io.printed() == report.render(book).bytes }
+    any read_log returned book { io.printed() == report.render(book, :layers_only).bytes }
   }
 
   claim if succeeds and options.safe {
     any read_log(_, used) returned book {
-      book.has_errors() or io.printed() == report.render(book, used).bytes
+      book.has_errors() or io.printed() == report.render(book, :with_safe_solvents(used)).bytes
     }
   }
 
@@ -175,7 +175,12 @@ fn run(options: Options) -> u8 {
 
   if options.remove is some(list) { return print_plan(book, Request(list), grid) }
 
-  text = if options.safe { report.render(book, grid) } else { report.render(book) }
+  text = if options.safe {
+    report.render(book, :with_safe_solvents(grid))
+  } else {
+    report.render(book, :layers_only)
+  }
+
   io.with_stdout(add => add(text))
   if book.has_errors() { 1 } else { 0 }
 }

@@ -8,16 +8,18 @@ import ./names { Name }
 import ./rules { Layer }
 import ./solubility { Table }
 
-// The counts at the end let the reader of a saved report see that steps were left out. Given a
-// table, it lists the solvents that are safe on each joint.
-pub fn render(book: Logbook, safe_by: Table? = none) -> Text {
-  claim result == sections(book.joints.by_id.values(), safe_by) + counts_line(book)
+// What the report says about each joint.
+pub type Detail = layers_only | with_safe_solvents(read Table)
+
+// The counts at the end let the reader of a saved report see that steps were left out.
+pub fn render(book: Logbook, detail: Detail) -> Text {
+  claim result == sections(book.joints.by_id.values(), detail) + counts_line(book)
 
   // However the report is laid out, no joint is missing from it.
   claim every joint in book.joints.by_id.values() {
-    result.bytes.contains(joint_entry(joint) + safe_line(joint, safe_by))
+    result.bytes.contains(joint_entry(joint) + safe_line(joint, detail))
   } by {
-    shows_joint(book.joints.by_id.values(), joint, safe_by, counts_line(book))
+    shows_joint(book.joints.by_id.values(), joint, detail, counts_line(book))
   }
 
   spec all = book.joints.by_id.values()
@@ -26,12 +28,12 @@ pub fn render(book: Logbook, safe_by: Table? = none) -> Text {
   for _, joint in book.joints.by_id {
     invariant done + _rest.size() == all.size
     invariant by_specimen.keys() == specimens(all[..done])
-    invariant every key, text in by_specimen { text == section(all[..done], key, safe_by) }
+    invariant every key, text in by_specimen { text == section(all[..done], key, detail) }
 
     prove joint == all[done]
     edit text = by_specimen.get_or_insert(joint.specimen.key, "Specimen {joint.specimen}\n")
     text.add(render_joint(joint))
-    if safe_by is some(grid) { text.add(render_safe_solvents(joint, grid)) }
+    if detail is :with_safe_solvents(grid) { text.add(render_safe_solvents(joint, grid)) }
     spec done += 1
   }
 
@@ -42,9 +44,9 @@ pub fn render(book: Logbook, safe_by: Table? = none) -> Text {
     by_specimen.entry_list(),
     entry => entry.value.bytes + "\n",
     specimens(all),
-    key => section(all, key, safe_by) + "\n",
+    key => section(all, key, detail) + "\n",
   )
-  prove report == sections(all, safe_by)
+  prove report == sections(all, detail)
   report + render_counts(book)
 }
 
@@ -82,7 +84,7 @@ fn describe(layer: Layer) -> Text {
 }
 
 fn render_safe_solvents(joint: Joint, grid: Table) -> Text {
-  claim result == safe_line(joint, grid)
+  claim result == safe_line(joint, :with_safe_solvents(grid))
 
   safe = advice.safe_solvents(joint.layers, grid).map(solvent => list_item(solvent))
   if safe.is_empty() { "    no safe solvent\n" } else { "    safe solvents: {safe.join(", ")}\n" }
@@ -94,8 +96,8 @@ fn list_item(name: Name) -> Text {
 }
 
 // What the report has to say. These share no code with the functions above.
-spec fn sections(all: [Joint], safe_by: Table?) -> [u8] {
-  specimens(all).flat_map(key => section(all, key, safe_by) + "\n")
+spec fn sections(all: [Joint], detail: Detail) -> [u8] {
+  specimens(all).flat_map(key => section(all, key, detail) + "\n")
 }
 
 // The key of each specimen, once, in the order of their first joints.
@@ -109,11 +111,11 @@ spec fn specimens(all: [Joint]) -> [Text] {
   if earlier.has(last.specimen.key) { earlier } else { earlier + [last.specimen.key] }
 }
 
-spec fn section(all: [Joint], key: Text, safe_by: Table?) -> [u8] {
+spec fn section(all: [Joint], key: Text, detail: Detail) -> [u8] {
   own = all.filter(joint => joint.specimen.key == key)
   first = own.first() else return []
   "Specimen {first.specimen.spelling}\n"
-    + own.flat_map(joint => joint_entry(joint) + safe_line(joint, safe_by))
+    + own.flat_map(joint => joint_entry(joint) + safe_line(joint, detail))
 }
 
 // The current consolidant is chosen by its line number, and not by its place in the list.
@@ -132,8 +134,8 @@ spec fn layer_line(layer: Layer) -> [u8] {
   "    line {layer.line}: {layer.resin.spelling}{carrier}\n"
 }
 
-spec fn safe_line(joint: Joint, safe_by: Table?) -> [u8] {
-  grid = safe_by else return []
+spec fn safe_line(joint: Joint, detail: Detail) -> [u8] {
+  :with_safe_solvents(grid) = detail else return []
   safe = grid.solvents.filter(solvent => every layer in joint.layers {
     grid.effect(solvent, layer.resin) == :spares
   })

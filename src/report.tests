@@ -1,7 +1,7 @@
 import unicode
 import ./samples
 
-fn report_of(lines: [Str]) -> Text { render(samples.book_of(lines)) }
+fn report_of(lines: [Str]) -> Text { render(samples.book_of(lines), :layers_only) }
 
 test "joints are grouped by specimen, under their first spellings, with the newest layer first" {
   expect report_of([
@@ -93,6 +93,8 @@ test "a list of safe solvents reads back as just those solvents" (columns: List<
 
   grid = samples.table_of("{heading}\n{row}")
   book = samples.sound_book_of(["T-1 jaw apply shellac"], grid)
-  lists = render(book, grid).lines().filter_map(line => line.strip_prefix("    safe solvents: "))
+  lists = render(book, :with_safe_solvents(grid))
+    .lines()
+    .filter_map(line => line.strip_prefix("    safe solvents: "))
   expect lists.flat_map(list => names_in(list)) == safe
 }
