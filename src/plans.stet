@@ -1,10 +1,10 @@
 // Plans the washes that take the asked layers off, on all of a log's joints.
 import ./advice { Removal, Wash }
 import ./joints { JointId, Joints }
-import ./names { Name }
 import ./requests { Request }
 import ./rules { Layer }
 import ./solubility { Table }
+import ./specimens
 
 // The washes for each joint that needs any.
 pub type Plan = Map<JointId, List<Wash>>
@@ -106,25 +106,20 @@ fn add_stuck(edit stuck: Map<Int, Reasons>, left: [Layer], asked: Set<Int>, grid
   }
 }
 
-// A specimen's name, as its first joint has it, and the steps for all of its joints.
-data Section { specimen: Name, text: Text = "" }
-
-// Writes the plan as steps for the log, with the joints in the report's order and spelling.
+// Writes the plan as steps for the log.
 pub fn render(plan: Plan, all: Joints) -> Text {
-  var sections = Map<Text, Section>()
-  for id, joint in all.by_id {
-    edit section = sections.get_or_insert(joint.specimen.key, Section { specimen: joint.specimen })
-    washes = plan.get(id) else continue
-    place = "{section.specimen.written()} {joint.name.written()}"
-    for wash in washes {
-      lines = wash.lines.map(line => "{line}").join(", ")
-      section.text.add("{place} wash with {wash.solvent.written()} dissolving {lines}\n")
+  var text = "\n"  // The log's last line may have no line break.
+  for _, specimen in specimens.of(all) {
+    for joint in specimen.joints {
+      washes = plan.get((specimen.name.key, joint.name.key)) else continue
+      place = "{specimen.name.written()} {joint.name.written()}"
+      for wash in washes {
+        lines = wash.lines.map(line => "{line}").join(", ")
+        text.add("{place} wash with {wash.solvent.written()} dissolving {lines}\n")
+      }
     }
   }
 
-  // The log's last line may have no line break.
-  var text = "\n"
-  for _, section in sections { text.add(section.text) }
   text
 }
 

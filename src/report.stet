@@ -7,6 +7,7 @@ import ./logbook { Logbook }
 import ./names { Name }
 import ./rules { Layer }
 import ./solubility { Table }
+import ./specimens { Specimen }
 
 // What the report says about each joint.
 pub type Detail = layers_only | with_safe_solvents(read Table)
@@ -22,32 +23,26 @@ pub fn render(book: Logbook, detail: Detail) -> Text {
     shows_joint(book.joints.by_id.values(), joint, detail, counts_line(book))
   }
 
-  spec all = book.joints.by_id.values()
-  spec var done = 0
-  var by_specimen = Map<Text, Text>()
-  for _, joint in book.joints.by_id {
-    invariant done + _rest.size() == all.size
-    invariant by_specimen.keys() == specimens(all[..done])
-    invariant every key, text in by_specimen { text == section(all[..done], key, detail) }
+  by_key = specimens.of(book.joints)
+  var text = ""
+  for _, specimen in by_key { add_specimen(edit text, specimen, detail) }
 
-    prove joint == all[done]
-    edit text = by_specimen.get_or_insert(joint.specimen.key, "Specimen {joint.specimen}\n")
+  prove text == by_key.entry_list().flat_map(entry => specimen_entry(entry.value, detail))
+  proof entries_are_sections(by_key, book.joints.by_id.values(), detail)
+  text + render_counts(book)
+}
+
+fn add_specimen(edit text: Text, specimen: Specimen, detail: Detail) {
+  proved require every joint in specimen.joints { joints.lines_rise(joint.layers) }
+  claim text == old text + specimen_entry(specimen, detail)
+
+  text.add("Specimen {specimen.name}\n")
+  for joint in specimen.joints {
     text.add(render_joint(joint))
     if detail is :with_safe_solvents(grid) { text.add(render_safe_solvents(joint, grid)) }
-    spec done += 1
   }
 
-  var report = ""
-  for _, text in by_specimen { report.add("{text}\n") }
-  prove report == by_specimen.entry_list().flat_map(entry => entry.value.bytes + "\n")
-  proof flat_map_same(
-    by_specimen.entry_list(),
-    entry => entry.value.bytes + "\n",
-    specimens(all),
-    key => section(all, key, detail) + "\n",
-  )
-  prove report == sections(all, detail)
-  report + render_counts(book)
+  text.add("\n")
 }
 
 fn render_counts(book: Logbook) -> Text {
@@ -97,18 +92,7 @@ fn list_item(name: Name) -> Text {
 
 // What the report has to say. These share no code with the functions above.
 spec fn sections(all: [Joint], detail: Detail) -> [u8] {
-  specimens(all).flat_map(key => section(all, key, detail) + "\n")
-}
-
-// The key of each specimen, once, in the order of their first joints.
-spec fn specimens(all: [Joint]) -> [Text] {
-  claim every key: Text {
-    result.has(key) == all.any(joint => joint.specimen.key == key)
-  }
-
-  last = all.last() else return []
-  earlier = specimens(all[..all.size - 1])
-  if earlier.has(last.specimen.key) { earlier } else { earlier + [last.specimen.key] }
+  specimens.keys(all).flat_map(key => section(all, key, detail) + "\n")
 }
 
 spec fn section(all: [Joint], key: Text, detail: Detail) -> [u8] {
@@ -116,6 +100,12 @@ spec fn section(all: [Joint], key: Text, detail: Detail) -> [u8] {
   first = own.first() else return []
   "Specimen {first.specimen.spelling}\n"
     + own.flat_map(joint => joint_entry(joint) + safe_line(joint, detail))
+}
+
+spec fn specimen_entry(specimen: Specimen, detail: Detail) -> [u8] {
+  "Specimen {specimen.name.spelling}\n"
+    + specimen.joints.flat_map(joint => joint_entry(joint) + safe_line(joint, detail))
+    + "\n"
 }
 
 // The current consolidant is chosen by its line number, and not by its place in the list.

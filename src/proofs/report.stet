@@ -1,6 +1,31 @@
 // Lemmas for the claims that nothing is missing from the report, and that its lists are clear.
 part of report
 
+// Writing out the specimens one by one gives the sections that the report has to have.
+proof fn entries_are_sections(by_key: Map<Text, Specimen>, all: [Joint], detail: Detail) {
+  require specimens.are_specimens_of(by_key, all)
+  claim by_key.entry_list().flat_map(entry => specimen_entry(entry.value, detail))
+    == sections(all, detail)
+
+  prove every key, specimen in by_key {
+    specimen_entry(specimen, detail) == section(all, key, detail) + "\n"
+  } by {
+    flat_map_same(
+      specimen.joints,
+      joint => joint_entry(joint) + safe_line(joint, detail),
+      all.filter(joint => joint.specimen.key == key),
+      joint => joint_entry(joint) + safe_line(joint, detail),
+    )
+  }
+
+  flat_map_same(
+    by_key.entry_list(),
+    entry => specimen_entry(entry.value, detail),
+    specimens.keys(all),
+    key => section(all, key, detail) + "\n",
+  )
+}
+
 proof fn shows_joint(all: [Joint], joint: Joint, detail: Detail, ending: [u8]) {
   require all.has(joint)
   claim (sections(all, detail) + ending).contains(joint_entry(joint) + safe_line(joint, detail))
@@ -11,7 +36,7 @@ proof fn shows_joint(all: [Joint], joint: Joint, detail: Detail, ending: [u8]) {
     joint,
     each => joint_entry(each) + safe_line(each, detail),
   )
-  contains_piece(specimens(all), key, each => section(all, each, detail) + "\n")
+  contains_piece(specimens.keys(all), key, each => section(all, each, detail) + "\n")
 }
 
 proof fn contains_piece<T: Exact>(items: [T], item: T, piece: fn(T) -> [u8]) {
