@@ -109,3 +109,54 @@ fn explain(in_the_way: Layer, solvent: Name, grid: Table) -> Text {
     "the table doesn't say whether {solvent} dissolves {in_the_way.mention()}"
   }
 }
+
+pub spec fn is_accepted(wash: Wash, layers: [Layer], grid: Table) -> Bool {
+  grid.has_solvent(wash.solvent)
+    and (every line in wash.lines { layers.any(layer => layer.line == line) })
+    and every layer in layers {
+      grid.effect(wash.solvent, layer.resin)
+        == if wash.lines.has(layer.line) { :dissolves } else { :spares }
+    }
+}
+
+// The layers that are left after these washes.
+pub spec fn after(washes: [Wash], layers: [Layer]) -> [Layer] {
+  claim every layer in result { layers.has(layer) }
+
+  last = washes.last() else return layers
+  after(washes[..washes.size - 1], layers).filter(layer => not last.lines.has(layer.line))
+}
+
+// Whether each wash is accepted on what the earlier ones leave.
+pub spec fn are_accepted(washes: [Wash], layers: [Layer], grid: Table) -> Bool {
+  last = washes.last() else return true
+  earlier = washes[..washes.size - 1]
+  are_accepted(earlier, layers, grid) and is_accepted(last, after(earlier, layers), grid)
+}
+
+// The washes are accepted, take off every asked layer, and leave every other.
+pub spec fn takes_off_exactly(
+  washes: [Wash],
+  layers: [Layer],
+  asked: Set<Int>,
+  grid: Table,
+) -> Bool {
+  are_accepted(washes, layers, grid) and every layer in layers {
+    after(washes, layers).has(layer) == not asked.has(layer.line)
+  }
+}
+
+// Whether a plan may use this solvent next.
+spec fn is_usable(solvent: Name, layers: [Layer], asked: Set<Int>, grid: Table) -> Bool {
+  (any layer in layers {
+    asked.has(layer.line) and grid.effect(solvent, layer.resin) == :dissolves
+  })
+    and every layer in layers {
+      grid.effect(solvent, layer.resin) != :unknown
+        and (asked.has(layer.line) or grid.effect(solvent, layer.resin) != :dissolves)
+    }
+}
+
+pub spec fn is_stuck(left: [Layer], asked: Set<Int>, grid: Table) -> Bool {
+  every solvent in grid.solvents { not is_usable(solvent, left, asked, grid) }
+}

@@ -30,25 +30,6 @@ pub type Joints {
     every other_id, other in @by_id { id == other_id or share_no_line(joint.layers, other.layers) }
   }
 
-pub spec fn lines_rise(layers: [Layer]) -> Bool {
-  every later in 0..layers.size {
-    every earlier in 0..later { layers[earlier].line < layers[later].line }
-  }
-}
-
-spec fn share_no_line(layers: [Layer], others: [Layer]) -> Bool {
-  every layer in layers {
-    every other in others { layer.line != other.line }
-  }
-}
-
-// Whether every layer was applied by one of the log's first `count` lines.
-pub spec fn Joints.is_from_first_lines(self, count: Int) -> Bool {
-  every _, joint in @by_id {
-    every layer in joint.layers { 1 <= layer.line <= count }
-  }
-}
-
 pub fn Joints.new() -> Joints { Joints { by_id: Map() } }
 
 pub fn id_of(step: Step) -> JointId { (step.specimen.key, step.joint.key) }
@@ -156,5 +137,24 @@ spec fn added(line: Int, step: Step) -> [Layer] {
   match step.action {
     :apply(resin, carrier) => [Layer { line, resin, carrier }]
     :register | :wash(_) => []
+  }
+}
+
+pub spec fn lines_rise(layers: [Layer]) -> Bool {
+  every later in 0..layers.size {
+    every earlier in 0..later { layers[earlier].line < layers[later].line }
+  }
+}
+
+spec fn share_no_line(layers: [Layer], others: [Layer]) -> Bool {
+  every layer in layers {
+    every other in others { layer.line != other.line }
+  }
+}
+
+// Whether every layer was applied by one of the log's first `count` lines.
+pub spec fn Joints.is_from_first_lines(self, count: Int) -> Bool {
+  every _, joint in @by_id {
+    every layer in joint.layers { 1 <= layer.line <= count }
   }
 }

@@ -133,19 +133,6 @@ pub fn Logbook.read_line(edit self, line: [u8], grid: Table) -> Findings {
   :errors(objections.map(each => "rejected: {step.specimen}, {step.joint}: {explain(each)}"))
 }
 
-spec fn dissolves_on_purpose(step: Step, joint: Joint, layer: Layer, grid: Table) -> Bool {
-  step.specimen.key == joint.specimen.key
-    and step.joint.key == joint.name.key
-    and rules.declares(step, layer, joint.layers)
-    and step.solvent() is some(solvent)
-    and grid.effect(solvent, layer.resin) == :dissolves
-}
-
-spec fn undeclared_error(step: Step, solvent: Name, layer: Layer) -> [u8] {
-  "rejected: {step.specimen.spelling}, {step.joint.spelling}: {solvent.spelling} would dissolve "
-    + "the {layer.resin.spelling} from line {layer.line}, which isn't declared"
-}
-
 fn explain(objection: Objection) -> Text {
   match objection {
     :already_exists(name, line) => "this joint already exists, as {name} from line {line}"
@@ -163,4 +150,17 @@ fn explain(objection: Objection) -> Text {
       "{resin} is declared, but the joint has more than one layer of "
         + "that resin, so declare them by their lines: {lines.map(line => "{line}").join(", ")}"
   }
+}
+
+spec fn dissolves_on_purpose(step: Step, joint: Joint, layer: Layer, grid: Table) -> Bool {
+  step.specimen.key == joint.specimen.key
+    and step.joint.key == joint.name.key
+    and rules.declares(step, layer, joint.layers)
+    and step.solvent() is some(solvent)
+    and grid.effect(solvent, layer.resin) == :dissolves
+}
+
+spec fn undeclared_error(step: Step, solvent: Name, layer: Layer) -> [u8] {
+  "rejected: {step.specimen.spelling}, {step.joint.spelling}: {solvent.spelling} would dissolve "
+    + "the {layer.resin.spelling} from line {layer.line}, which isn't declared"
 }

@@ -1,4 +1,6 @@
 // Plans the washes that take the asked layers off, on all of a log's joints.
+part proofs/plans
+
 import ./advice { Removal, Wash }
 import ./joints { JointId, Joints }
 import ./requests { Request }
@@ -68,7 +70,7 @@ pub fn make(all: Joints, request: Request, grid: Table) -> Plan {
     prove if left.any(layer => asked.has(layer.line)) {
       is_hopeless(joint.layers, asked, grid)
     } by {
-      hopeless(joint.layers, left, asked, grid)
+      stuck_means_hopeless(joint.layers, left, asked, grid)
     }
 
     add_stuck(edit stuck, left, asked, grid)
@@ -134,16 +136,4 @@ spec fn washes_for(plan: Plan, id: JointId) -> [Wash] {
 
 spec fn is_hopeless(layers: [Layer], asked: Set<Int>, grid: Table) -> Bool {
   every washes: List<Wash> { not advice.takes_off_exactly(washes, layers, asked, grid) }
-}
-
-proof fn hopeless(layers: [Layer], left: [Layer], asked: Set<Int>, grid: Table) {
-  require advice.is_stuck(left, asked, grid), every layer in left { layers.has(layer) }
-  require left.any(layer => asked.has(layer.line))
-  claim is_hopeless(layers, asked, grid)
-
-  prove every washes: List<Wash> { not advice.takes_off_exactly(washes, layers, asked, grid) } by {
-    if advice.takes_off_exactly(washes, layers, asked, grid) {
-      advice.stuck_for_good(washes, layers, left, asked, grid)
-    }
-  }
 }

@@ -149,11 +149,3 @@ spec fn counts_line(book: Logbook) -> [u8] {
     + decimal_with_commas(book.malformed)
     + " malformed\n"
 }
-
-// No layer is missing from its joint's entry.
-pub proof fn shows_layer(joint: Joint, layer: Layer) {
-  require joint.layers.has(layer)
-  claim joint_entry(joint).contains(layer_line(layer))
-
-  contains_piece(joint.layers.reversed(), layer, each => layer_line(each))
-}

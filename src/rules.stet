@@ -29,48 +29,6 @@ pub type Objection =
   | no_such_resin(Name)  // The step declares a resin that isn't on the joint.
   | ambiguous_resin(Name, lines: List<Int>)  // The step declares a resin that has several layers.
 
-// Whether the step declares this very layer, of those on its joint. A name does so only for the
-// sole layer of its resin, or declaring a surface coat would also cover a buried one.
-pub spec fn declares(step: Step, layer: Layer, layers: [Layer]) -> Bool {
-  match step.declared {
-    :by_lines(lines) => lines.has(layer.line)
-    :by_name(resin) => layer.resin.key == resin.key and has_just_one(resin, layers)
-  }
-}
-
-spec fn has_just_one(resin: Name, layers: [Layer]) -> Bool {
-  layers.count(layer => layer.resin.key == resin.key) == 1
-}
-
-// The rule for layers: the table has every substance that the step names, the step declares only
-// layers that are there, and its solvent is known to dissolve those and to spare all the others.
-pub spec fn is_valid(step: Step, layers: [Layer], grid: Table) -> Bool {
-  is_in_table(step, grid)
-    and match step.declared {
-      :by_lines(lines) => every line in lines { layers.any(layer => layer.line == line) }
-      :by_name(resin) => has_just_one(resin, layers)
-    }
-    and (every layer in layers { is_as_declared(step, layer, layers, grid) })
-}
-
-pub spec fn is_in_table(step: Step, grid: Table) -> Bool {
-  match step.action {
-    :register => true
-    :apply(resin, none) => grid.has_resin(resin)
-    :apply(resin, some(carrier)) => grid.has_resin(resin) and grid.has_solvent(carrier)
-    :wash(solvent) => grid.has_solvent(solvent)
-  }
-}
-
-spec fn is_as_declared(step: Step, layer: Layer, layers: [Layer], grid: Table) -> Bool {
-  is_declared = declares(step, layer, layers)
-  match step.action {
-    :register | :apply(_, none) => not is_declared
-    :apply(_, some(solvent)) | :wash(solvent) => grid.effect(solvent, layer.resin)
-      == if is_declared { :dissolves } else { :spares }
-  }
-}
-
 // Returns every way in which the step breaks the rule for layers.
 pub fn objections(step: Step, layers: [Layer], grid: Table) -> List<Objection> {
   claim result.is_empty() == is_valid(step, layers, grid)
@@ -140,5 +98,47 @@ fn objection_over(layer: Layer, is_declared: Bool, step: Step, grid: Table) -> O
     :spares => if is_declared { :not_dissolved(layer) } else { none }
     // A solvent that's missing altogether is reported once, and not again for each layer.
     :unknown => if grid.has_solvent(solvent) { :unknown_effect(solvent, layer) } else { none }
+  }
+}
+
+// Whether the step declares this very layer, of those on its joint. A name does so only for the
+// sole layer of its resin, or declaring a surface coat would also cover a buried one.
+pub spec fn declares(step: Step, layer: Layer, layers: [Layer]) -> Bool {
+  match step.declared {
+    :by_lines(lines) => lines.has(layer.line)
+    :by_name(resin) => layer.resin.key == resin.key and has_just_one(resin, layers)
+  }
+}
+
+spec fn has_just_one(resin: Name, layers: [Layer]) -> Bool {
+  layers.count(layer => layer.resin.key == resin.key) == 1
+}
+
+// The rule for layers: the table has every substance that the step names, the step declares only
+// layers that are there, and its solvent is known to dissolve those and to spare all the others.
+pub spec fn is_valid(step: Step, layers: [Layer], grid: Table) -> Bool {
+  is_in_table(step, grid)
+    and match step.declared {
+      :by_lines(lines) => every line in lines { layers.any(layer => layer.line == line) }
+      :by_name(resin) => has_just_one(resin, layers)
+    }
+    and (every layer in layers { is_as_declared(step, layer, layers, grid) })
+}
+
+pub spec fn is_in_table(step: Step, grid: Table) -> Bool {
+  match step.action {
+    :register => true
+    :apply(resin, none) => grid.has_resin(resin)
+    :apply(resin, some(carrier)) => grid.has_resin(resin) and grid.has_solvent(carrier)
+    :wash(solvent) => grid.has_solvent(solvent)
+  }
+}
+
+spec fn is_as_declared(step: Step, layer: Layer, layers: [Layer], grid: Table) -> Bool {
+  is_declared = declares(step, layer, layers)
+  match step.action {
+    :register | :apply(_, none) => not is_declared
+    :apply(_, some(solvent)) | :wash(solvent) => grid.effect(solvent, layer.resin)
+      == if is_declared { :dissolves } else { :spares }
   }
 }

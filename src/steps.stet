@@ -14,8 +14,6 @@ pub type Action = register | apply(resin: Name, carrier: Name?) | wash(solvent: 
 // its resin. A step that declares nothing has no lines.
 pub type Declaration = by_lines(Set<Int>) | by_name(resin: Name)
 
-pub spec fn Declaration.is_empty(self) -> Bool { self is :by_lines(lines) and lines.is_empty() }
-
 pub fn Step.solvent(self) -> Name? {
   match @action {
     :register => none
@@ -192,3 +190,5 @@ spec fn is_all_in(numbers: [[u8]], lines: Set<Int>) -> Bool {
 spec fn has_number(numbers: [[u8]], line: Int) -> Bool {
   any digits in numbers { digits.parse_digits(10) == line }
 }
+
+pub spec fn Declaration.is_empty(self) -> Bool { self is :by_lines(lines) and lines.is_empty() }

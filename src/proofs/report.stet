@@ -39,6 +39,14 @@ proof fn shows_joint(all: [Joint], joint: Joint, detail: Detail, ending: [u8]) {
   contains_piece(specimens.keys(all), key, each => section(all, each, detail) + "\n")
 }
 
+// No layer is missing from its joint's entry.
+pub proof fn shows_layer(joint: Joint, layer: Layer) {
+  require joint.layers.has(layer)
+  claim joint_entry(joint).contains(layer_line(layer))
+
+  contains_piece(joint.layers.reversed(), layer, each => layer_line(each))
+}
+
 proof fn contains_piece<T: Exact>(items: [T], item: T, piece: fn(T) -> [u8]) {
   require items.has(item)
   claim items.flat_map(piece).contains(piece(item))
