@@ -65,7 +65,7 @@ fn Cursor.action(edit self) -> Action {
 
 // Reads to the end of the line.
 fn Cursor.declaration(edit self) -> Declaration {
-  claim if succeeds { declares(old @rest, result) }
+  claim if succeeds { is_written_declaration(old @rest, result) }
 
   if @rest.is_empty() { return :by_lines(Set()) }
   if not @skip("dissolving") { fail @expected("the end of the step") }
@@ -141,16 +141,16 @@ spec fn is_written_as(step: Step, written: [Text]) -> Bool {
         is_keyword_at(written, 2, "register") and written.size == 3 and step.declared.is_empty()
       :apply(resin, none) => is_keyword_at(written, 2, "apply")
         and is_name_at(written, 3, resin)
-        and declares(written[4..], step.declared)
+        and is_written_declaration(written[4..], step.declared)
       :apply(resin, some(carrier)) => is_keyword_at(written, 2, "apply")
         and is_name_at(written, 3, resin)
         and is_keyword_at(written, 4, "in")
         and is_name_at(written, 5, carrier)
-        and declares(written[6..], step.declared)
+        and is_written_declaration(written[6..], step.declared)
       :wash(solvent) => is_keyword_at(written, 2, "wash")
         and is_keyword_at(written, 3, "with")
         and is_name_at(written, 4, solvent)
-        and declares(written[5..], step.declared)
+        and is_written_declaration(written[5..], step.declared)
     }
 }
 
@@ -164,7 +164,7 @@ spec fn is_keyword_at(written: [Text], at: Int, keyword: Str) -> Bool {
 
 // Whether the words at the end of a step declare this, and nothing else. A name stands alone, and a
 // word that has only digits and commas is never one.
-spec fn declares(ending: [Text], declared: Declaration) -> Bool {
+spec fn is_written_declaration(ending: [Text], declared: Declaration) -> Bool {
   if ending.is_empty() { return declared.is_empty() }
   is_keyword_at(ending, 0, "dissolving") and match declared {
     :by_lines(lines) => are_numbers_of(ending[1..], lines)
