@@ -56,19 +56,3 @@ fn plain_form(char: Char) -> Char {
 }
 
 fn single_spaced(text: Str) -> Text { unicode.words(text).join(" ") }
-
-test "capitals, spacing and invisible characters don't make a new name" {
-  expect Name(each("LEFT CÔTE", " left\t côte", "left\u{a0}co\u{302}te", "le\u{200b}ft côte")).key
-    == Name("left côte").key
-}
-
-test "accents and punctuation do" {
-  expect Name("côte").key != Name("cote").key
-  expect Name("B-72").key != Name("B72").key
-}
-
-test "a name is shown with its capitals" { expect "{Name(" Paraloid\tB-72")}" == "Paraloid B-72" }
-
-test "a name can't be blank" {
-  expect Name(each("", " ", "\u{200b}")) fails Malformed { reason: "a name is blank" }
-}

@@ -1,6 +1,22 @@
 import ./model/pen
 import ./samples
 
+test "capitals, spacing and invisible characters don't make a new name" {
+  expect Name(each("LEFT CÔTE", " left\t côte", "left\u{a0}co\u{302}te", "le\u{200b}ft côte")).key
+    == Name("left côte").key
+}
+
+test "accents and punctuation do" {
+  expect Name("côte").key != Name("cote").key
+  expect Name("B-72").key != Name("B72").key
+}
+
+test "a name is shown with its capitals" { expect "{Name(" Paraloid\tB-72")}" == "Paraloid B-72" }
+
+test "a name can't be blank" {
+  expect Name(each("", " ", "\u{200b}")) fails Malformed { reason: "a name is blank" }
+}
+
 test "every dash in Unicode is the same as a hyphen" {
   for dash in samples.chars_with("Dash") { expect Name("B{dash}72").key == Name("B-72").key }
 }
