@@ -1,6 +1,6 @@
 // Looks for work that a step's comment may hide. Nobody can know what a comment means, so this only
 // ever leads to a warning.
-import ./names
+import ./names { Name }
 import ./solubility { Table }
 import ./steps { Step }
 
@@ -22,17 +22,15 @@ pub fn may_hide_work(step: Step, grid: Table) -> Bool {
 }
 
 fn begins_with_work(text: Str, step: Step, grid: Table) -> Bool {
-  if after_keyword(text, "apply") is some(rest) {
-    return grid.any_resin(key => begins_with_name(rest, key))
-  }
+  if after_keyword(text, "apply") is some(rest) { return begins_with_any(rest, grid.resins) }
 
   if after_keyword(text, "wash") is some(next) and after_keyword(next, "with") is some(rest) {
-    return begins_with_solvent(rest, grid)
+    return begins_with_any(rest, grid.solvents)
   }
 
   step.action is :apply(_, none)
     and after_keyword(text, "in") is some(rest)
-    and begins_with_solvent(rest, grid)
+    and begins_with_any(rest, grid.solvents)
 }
 
 // A log takes a keyword in quotes too.
@@ -41,8 +39,10 @@ fn after_keyword(text: Str, keyword: Str) -> Str? {
   rest.trim_prefix("\"").strip_prefix(" ")
 }
 
-fn begins_with_solvent(text: Str, grid: Table) -> Bool {
-  grid.solvents.any(solvent => begins_with_name(text, solvent.key))
+// Every name is tried, since there's no one word to look up. A bare name may have spaces and
+// punctuation in it, as `white spirit` and `1,4-dioxane` do, so only the name says where it ends.
+fn begins_with_any(text: Str, substances: [Name]) -> Bool {
+  substances.any(substance => begins_with_name(text, substance.key))
 }
 
 // A name in quotes has to fill them. Without a closing quote, it's read as a bare one.

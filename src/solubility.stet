@@ -5,15 +5,22 @@ import ./words { Malformed }
 
 pub type Effect = dissolves | spares | unknown
 
-// The solvents have the heading's order and spelling. Rows and cells go by the keys of names.
-pub type Table { pub readonly solvents: List<Name>, resins: Map<Text, Row> }
+// The solvents and the resins have the file's order and spelling. Rows and cells go by their keys.
+pub type Table {
+  pub readonly solvents: List<Name>,
+  pub readonly resins: List<Name>,
+  rows: Map<Text, Row>,
+}
   // No solvent has two columns, so one answer can't overwrite another.
   claim every later in 0..@solvents.size {
     every earlier in 0..later { @solvents[earlier].key != @solvents[later].key }
   }
 
+  // Each resin has a row, and nothing else does.
+  claim @rows.keys() == @resins.map(resin => resin.key)
+
   // Each row has a cell for each solvent, and for nothing else.
-  claim every _, row in @resins { row.keys() == @solvents.map(solvent => solvent.key) }
+  claim every _, row in @rows { row.keys() == @solvents.map(solvent => solvent.key) }
 
 // What each solvent does to one resin.
 type Row = Map<Text, Effect>
@@ -27,25 +34,20 @@ pub fn Table.has_solvent(self, solvent: Name) -> Bool {
 }
 
 pub fn Table.has_resin(self, resin: Name) -> Bool {
-  claim result == any key, _ in @resins { key == resin.key }
+  claim result == any key, _ in @rows { key == resin.key }
 
-  @resins.has(resin.key)
-}
-
-// Whether the test is true of any resin's key.
-pub fn Table.any_resin(self, is_wanted: fn(Str) -> Bool) -> Bool {
-  @resins.any((key, _) => is_wanted(key))
+  @rows.has(resin.key)
 }
 
 pub fn Table.effect(self, solvent: Name, resin: Name) -> Effect {
   // The answer is the pair's own cell, and without one it's unknown.
-  claim if @resins.get(resin.key) is some(row) and row.get(solvent.key) is some(cell) {
+  claim if @rows.get(resin.key) is some(row) and row.get(solvent.key) is some(cell) {
     result == cell
   } else {
     result == :unknown
   }
 
-  row = @resins.get(resin.key) else return :unknown
+  row = @rows.get(resin.key) else return :unknown
   row.get(solvent.key) else :unknown
 }
 
@@ -74,7 +76,7 @@ fn add_line(edit parsed: Table?, line: [u8]) {
   claim if succeeds and old parsed is some(earlier) {
     parsed is some(grid)
       and grid.solvents == earlier.solvents
-      and every resin, row in earlier.resins { identical(grid.resins.get(resin), some(row)) }
+      and every resin, row in earlier.rows { identical(grid.rows.get(resin), some(row)) }
   }
 
   cells = words.split(line)
@@ -85,7 +87,7 @@ fn add_line(edit parsed: Table?, line: [u8]) {
 
 fn from_heading(cells: [Text]) -> Table {
   claim if succeeds {
-    is_heading(cells, result.solvents) and result.resins.is_empty()
+    is_heading(cells, result.solvents) and result.rows.is_empty()
   }
 
   if Name(cells[0]).key != "resin" {
@@ -102,7 +104,7 @@ fn from_heading(cells: [Text]) -> Table {
     solvents.push(solvent)
   }
 
-  Table { solvents, resins: Map() }
+  Table { solvents, resins: [], rows: Map() }
 }
 
 fn Table.add_row(edit self, cells: [Text]) {
@@ -111,11 +113,11 @@ fn Table.add_row(edit self, cells: [Text]) {
   // It adds one row, and replaces none.
   claim if succeeds {
     Name(cells[0]) returns resin
-      and not (old @resins).has(resin.key)
-      and @resins.get(resin.key) is some(row)
+      and not (old @rows).has(resin.key)
+      and @rows.get(resin.key) is some(row)
       and is_row(cells, resin.key, row)
       and every other: Text {
-        other == resin.key or identical(@resins.get(other), (old @resins).get(other))
+        other == resin.key or identical(@rows.get(other), (old @rows).get(other))
       }
   }
 
@@ -136,7 +138,8 @@ fn Table.add_row(edit self, cells: [Text]) {
     row[@solvents[column].key] = parse_effect(answer)
   }
 
-  @resins[resin.key] = row
+  @rows[resin.key] = row
+  @resins.push(resin)
 }
 
 fn parse_effect(answer: Str) -> Effect {
@@ -155,7 +158,7 @@ spec fn Table.is_written_in(self, lines: [List<u8>]) -> Bool {
   (any line in lines {
     words.split(line) returns cells and is_heading(cells, @solvents)
   })
-    and every resin, row in @resins {
+    and every resin, row in @rows {
       any line in lines {
         words.split(line) returns cells and is_row(cells, resin, row)
       }
@@ -169,7 +172,7 @@ spec fn is_read_into(parsed: Table?, line: [u8]) -> Bool {
 }
 
 spec fn Table.has_line(self, cells: [Text]) -> Bool {
-  is_heading(cells, @solvents) or any resin, row in @resins { is_row(cells, resin, row) }
+  is_heading(cells, @solvents) or any resin, row in @rows { is_row(cells, resin, row) }
 }
 
 spec fn is_heading(cells: [Text], solvents: [Name]) -> Bool {
