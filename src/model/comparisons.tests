@@ -3,7 +3,8 @@ import server/scenarios { CommandResult, run_command, write_file }
 import ../main { warning_text, with_tool }
 import ../words
 import ./charts { Answers, Chart, Damage }
-import ./model { Coats, Entry, Model, NamedStep, Registrations }
+import ./entries { Entry, NamedStep, Pile, Registrations, pile_entries }
+import ./model { Model }
 import ./pen { Pen }
 
 fn line_numbers(messages: [Str]) -> List<Int> {
@@ -49,11 +50,11 @@ test "matches the model when joints are registered" (
 
 test "a log that declares by name matches the model, and comments don't change what's accepted" (
   answers: Answers,
-  coats: Coats,
+  pile: Pile,
   named: List<NamedStep>,
   seed: u64,
 ) with scenarios {
-  entries = model.coat_entries(coats) + named.map(step => Entry.named(step))
+  entries = pile_entries(pile) + named.map(step => Entry.named(step))
   var expected = Model(answers, entries, [], seed)
   expect_match(expected)
 
@@ -71,10 +72,10 @@ test "a log that declares by name matches the model, and comments don't change w
 test "no apply or wash that would be accepted is swallowed by a step's comment in silence" (
   answers: Answers,
   entries: List<Entry>,
-  coats: Coats,
+  pile: Pile,
   seed: u64,
 ) with scenarios {
-  var sound = Model(answers, model.coat_entries(coats) + entries, [], seed, is_sound: true)
+  var sound = Model(answers, pile_entries(pile) + entries, [], seed, is_sound: true)
   var writer = Pen(seed), joined = "", expected = ""
   swallowed = sound.log_file().utf8_lossy().lines().filter(line => not words.split(line).is_empty())
   for index, line in swallowed {
@@ -100,11 +101,11 @@ fn layer_lines(report: Str) -> Set<Int> {
 test "advice matches the model, and a plan that's added to its log does what was asked" (
   answers: Answers,
   entries: List<Entry>,
-  coats: Coats,
+  pile: Pile,
   registrations: Registrations?,
   seed: u64,
 ) with scenarios {
-  all_entries = model.coat_entries(coats) + entries
+  all_entries = pile_entries(pile) + entries
   var expected = Model(
     answers,
     all_entries,

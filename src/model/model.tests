@@ -2,43 +2,13 @@
 // all joints in one list, and writes out the table and the log that the program is then given.
 // It knows things by number, so it never has to match one spelling with another.
 import ./charts { Answer, Answers, Chart, Substance, resin_names, solvent_names }
-import ./pen { Blot, Pen, Spelling }
+import ./entries { Entry, Flaw, Mistake, NamedStep, Place, Registration, Slip, Work }
+import ./pen { Pen, Spelling }
 import ./remarks { Remark }
 
 // The names in each list are different, though barely so.
 const specimen_names: List<Text> = ["#ık'-204", "ık'204"]
 const joint_names: List<Text> = ["meckel's côte", "meckel's cote"]
-
-// How a step's declarations differ from what it dissolves. Random lines would seldom be right.
-type Slip = forgets_oldest | forgets_all | adds(u8)
-
-type Work =
-  | coat(resin: Substance)
-  | solution(resin: Substance, solvent: Substance)
-  | wash(solvent: Substance)
-
-type OneOfTwo = Int where 0 <= it <= 1
-data Place { specimen: OneOfTwo, joint: OneOfTwo }
-
-// How a step's line is spoiled. Had it been read all the same, it would usually have been valid.
-type Mistake = blot(Blot) | cut_short | no_verb | no_keyword | bad_declaration | name_not_alone
-
-// A step that declares by name, if at all. Without a resin here, it names that of the oldest layer
-// that it dissolves.
-pub data NamedStep { place: Place, work: Work, resin: Substance? }
-
-pub type Entry =
-  | step(Place, Work, Slip?)
-  | named(NamedStep)
-  | spoiled(Place, Work, Mistake)
-  | comment
-
-// A line that registers a joint. It goes in after so many entries, counting round them as needed.
-data Registration { after: u8, place: Place, flaw: Flaw? }
-type Flaw = blot(Blot) | declares | names_solvent
-
-// A drawn list would often be too short to register a joint twice, or so long that all soon exist.
-pub type Registrations = [Registration; 5]
 
 // The names and words of one step.
 data Draft {
@@ -50,13 +20,13 @@ data Draft {
 }
 
 // These hold names as the step that made them spelled them.
-data Coat { place: Place, line: Int, resin: Substance, resin_name: Text, label: Text }
+data Layer { place: Place, line: Int, resin: Substance, resin_name: Text, label: Text }
 data Site { place: Place, line: Int, specimen: Text, joint: Text }
 
 pub type Model {
   chart: Chart,
   pen: Pen,
-  coats: List<Coat> = [],
+  layers: List<Layer> = [],
   sites: List<Site> = [],
   registered: List<Place> = [],
   accepted: Int = 0,
@@ -128,14 +98,6 @@ fn Model.accept(edit self, lacks_solvent: Bool) {
   }
 }
 
-fn Work.resin(self) -> Substance? {
-  if self is :coat(resin) | :solution(resin, _) { resin } else { none }
-}
-
-fn Work.solvent(self) -> Substance? {
-  if self is :solution(_, solvent) | :wash(solvent) { solvent } else { none }
-}
-
 fn Model.draft(edit self, place: Place, work: Work, declared: [Int]) -> Draft {
   specimen = @pen.name(specimen_names[place.specimen])
   joint = @pen.name(joint_names[place.joint])
@@ -143,7 +105,7 @@ fn Model.draft(edit self, place: Place, work: Work, declared: [Int]) -> Draft {
   solvent = @pen.name(solvent_names[work.solvent() else 0])
   var words: List<Text> = [specimen.typed, joint.typed]
   words.append(match work {
-    :coat(_) => [@pen.keyword("apply"), resin.typed]
+    :bare_resin(_) => [@pen.keyword("apply"), resin.typed]
     :solution(_, _) => [@pen.keyword("apply"), resin.typed, @pen.keyword("in"), solvent.typed]
     :wash(_) => [@pen.keyword("wash"), @pen.keyword("with"), solvent.typed]
   })
@@ -156,25 +118,25 @@ fn Model.draft(edit self, place: Place, work: Work, declared: [Int]) -> Draft {
 }
 
 // The layers on the joint for which the table gives this answer.
-fn Model.coats_met(self, place: Place, work: Work, answer: Answer) -> List<Coat> {
+fn Model.layers_met(self, place: Place, work: Work, answer: Answer) -> List<Layer> {
   solvent = work.solvent() else return []
   if not @chart.solvents.has(solvent) { return [] }
-  @coats.filter(coat => coat.place == place and @chart.answers[coat.resin][solvent] == answer)
+  @layers.filter(layer => layer.place == place and @chart.answers[layer.resin][solvent] == answer)
 }
 
 fn Model.oldest_dissolved(self, place: Place, work: Work) -> Substance? {
-  @coats_met(place, work, :yes).first()?.resin
+  @layers_met(place, work, :yes).first()?.resin
 }
 
 fn Model.spoil_step(edit self, line: Int, place: Place, work: Work, mistake: Mistake) {
-  lost = @coats_met(place, work, :yes).map(coat => coat.line)
+  lost = @layers_met(place, work, :yes).map(layer => layer.line)
   var words = @draft(place, work, lost).words
   match mistake {
     :blot(_) => {}
     :cut_short => {
       // The first four words of a solution are a sound step, so it isn't cut there.
       sizes: List<Int> = match work {
-        :coat(_) => [1, 2, 3]
+        :bare_resin(_) => [1, 2, 3]
         :solution(_, _) => [1, 2, 3, 5]
         :wash(_) => [1, 2, 3, 4]
       }
@@ -235,7 +197,7 @@ fn Model.register(edit self, line: Int, place: Place, flaw: Flaw?) {
 }
 
 fn Model.declare_lines(edit self, line: Int, place: Place, work: Work, slip: Slip?) {
-  declared = with_slip(@coats_met(place, work, :yes).map(coat => coat.line), slip)
+  declared = with_slip(@layers_met(place, work, :yes).map(layer => layer.line), slip)
   @take_step(line, place, work, @draft(place, work, declared), declared)
 }
 
@@ -248,7 +210,8 @@ fn Model.declare_name(edit self, line: Int, step: NamedStep) {
   name = @pen.name(resin_names[named])
   draft.words.append([@pen.keyword("dissolving"), name.typed])
 
-  lines = @coats.filter(coat => coat.place == place and coat.resin == named).map(coat => coat.line)
+  lines =
+    @layers.filter(layer => layer.place == place and layer.resin == named).map(layer => layer.line)
   if lines.size == 1 { return @take_step(line, place, work, draft, lines) }
 
   problem = if lines.is_empty() {
@@ -274,8 +237,8 @@ fn Model.take_step(
   declared: [Int],
   has_bad_name: Bool = false,
 ) {
-  dissolved = @coats_met(place, work, :yes)
-  lost = dissolved.map(coat => coat.line)
+  dissolved = @layers_met(place, work, :yes)
+  lost = dissolved.map(layer => layer.line)
   Draft { specimen, joint, resin, solvent, words } = draft
   @write(words)
 
@@ -287,33 +250,33 @@ fn Model.take_step(
     )
   }
 
-  for coat in dissolved {
-    if not declared.has(coat.line) {
+  for layer in dissolved {
+    if not declared.has(layer.line) {
       @undeclared_errors.push(
         "<stdin>:{line}: rejected: {specimen.shown}, {joint.shown}: {solvent.shown} would "
-          + "dissolve the {coat.resin_name} from line {coat.line}, which isn't declared"
+          + "dissolve the {layer.resin_name} from line {layer.line}, which isn't declared"
       )
     }
   }
 
   is_unknown = (work.resin() is some(r) and not @chart.resins.has(r))
     or (work.solvent() is some(v) and not @chart.solvents.has(v))
-    or not @coats_met(place, work, :unsure).is_empty()
+    or not @layers_met(place, work, :unsure).is_empty()
   if is_unregistered or is_unknown or has_bad_name or Set.of(declared) != Set.of(lost) {
     @bad_lines.add(line)
     @rejected += 1
     return
   }
 
-  @accept(lacks_solvent: work is :coat(_))
+  @accept(lacks_solvent: work is :bare_resin(_))
   if is_new {
     @sites.push(Site { place, line, specimen: specimen.shown, joint: joint.shown })
   }
 
-  @coats.retain(coat => not lost.has(coat.line))
+  @layers.retain(layer => not lost.has(layer.line))
   if work.resin() is some(r) {
-    label = resin.shown + if work is :coat(_) { "" } else { " in {solvent.shown}" }
-    @coats.push(Coat { place, line, resin: r, resin_name: resin.shown, label })
+    label = resin.shown + if work is :bare_resin(_) { "" } else { " in {solvent.shown}" }
+    @layers.push(Layer { place, line, resin: r, resin_name: resin.shown, label })
   }
 }
 
@@ -354,16 +317,16 @@ pub fn Model.report(self, lists_safe: Bool = false) -> Text {
   for sites in @sections() {
     text.add("Specimen {sites[0].specimen}\n")
     for site in sites {
-      coats = @coats.filter(coat => coat.place == site.place).sorted_by(coat => -coat.line)
-      status = if coats.is_empty() {
+      layers = @layers.filter(layer => layer.place == site.place).sorted_by(layer => -layer.line)
+      status = if layers.is_empty() {
         "no consolidant"
       } else {
-        "current consolidant {coats[0].resin_name}"
+        "current consolidant {layers[0].resin_name}"
       }
 
       text.add("  {site.joint}: {status}\n")
-      for coat in coats { text.add("    line {coat.line}: {coat.label}\n") }
-      if lists_safe { text.add("    {@safe_line(coats)}\n") }
+      for layer in layers { text.add("    line {layer.line}: {layer.label}\n") }
+      if lists_safe { text.add("    {@safe_line(layers)}\n") }
     }
 
     text.add("\n")
@@ -373,14 +336,14 @@ pub fn Model.report(self, lists_safe: Bool = false) -> Text {
   text + "{@accepted} {noun} accepted, {@rejected} rejected, {@malformed} malformed\n"
 }
 
-fn Model.answer(self, coat: Coat, column: Int) -> Answer {
-  @chart.answers[coat.resin][@chart.solvents[column]]
+fn Model.answer(self, layer: Layer, column: Int) -> Answer {
+  @chart.answers[layer.resin][@chart.solvents[column]]
 }
 
 fn Model.columns(self) -> List<Int> { List.filled_by(@chart.solvents.size, column => column) }
 
-fn Model.safe_line(self, coats: [Coat]) -> Text {
-  safe = @columns().filter(column => coats.all(coat => @answer(coat, column) == :no))
+fn Model.safe_line(self, layers: [Layer]) -> Text {
+  safe = @columns().filter(column => layers.all(layer => @answer(layer, column) == :no))
   if safe.is_empty() { return "no safe solvent" }
   shown = safe.map(column => @chart.heading[column].shown)
   "safe solvents: " + shown.map(name => if name.has(',') { "\"{name}\"" } else { name }).join(", ")
@@ -397,7 +360,7 @@ pub fn Model.draw_request(edit self) -> List<Int> {
   lines
 }
 
-pub fn Model.layer_lines(self) -> List<Int> { @coats.map(coat => coat.line) }
+pub fn Model.layer_lines(self) -> List<Int> { @layers.map(layer => layer.line) }
 
 // The model's names need quotes for these two reasons alone.
 fn quoted(name: Str) -> Text {
@@ -405,25 +368,26 @@ fn quoted(name: Str) -> Text {
 }
 
 // Returns the text of every usable wash, and the layers that they leave on all joints.
-fn Model.wash_off(self, asked: [Int]) -> (Text, List<Coat>) {
-  var text = "\n", left = copy @coats
+fn Model.wash_off(self, asked: [Int]) -> (Text, List<Layer>) {
+  var text = "\n", left = copy @layers
   for sites in @sections() {
     for site in sites {
       loop {
-        here = left.filter(coat => coat.place == site.place)
-        lost = @columns()
-          .map(column => here.filter(coat => @answer(coat, column) == :yes).map(coat => coat.line))
+        here = left.filter(layer => layer.place == site.place)
+        lost = @columns().map(
+          column => here.filter(layer => @answer(layer, column) == :yes).map(layer => layer.line)
+        )
         usable = @columns().filter(
           column => lost[column].any(line => asked.has(line))
             and not lost[column].any(line => not asked.has(line))
-            and not here.any(coat => @answer(coat, column) == :unsure)
+            and not here.any(layer => @answer(layer, column) == :unsure)
         )
         ranked = usable.sorted_by(column => (-lost[column].size, column))
         best = ranked.first() else break
         text.add("{quoted(sites[0].specimen)} {quoted(site.joint)} wash with ")
         text.add("{quoted(@chart.heading[best].shown)} dissolving ")
         text.add(lost[best].sorted().map(line => "{line}").join(", ") + "\n")
-        left.retain(coat => not lost[best].has(coat.line))
+        left.retain(layer => not lost[best].has(layer.line))
       }
     }
   }
@@ -439,7 +403,7 @@ pub fn Model.removal(self, asked: [Int]) -> (Text, Text) {
     start = "no plan: line {line}:"
     if not @layer_lines().has(line) { errors.add("{start} no joint has a layer from that line\n") }
 
-    stuck = left.first_where(coat => coat.line == line) else continue
+    stuck = left.first_where(layer => layer.line == line) else continue
     columns = @columns().filter(column => @answer(stuck, column) == :yes)
     if columns.is_empty() {
       errors.add("{start} no solvent in the table is known to dissolve {stuck.resin_name}\n")
@@ -447,23 +411,16 @@ pub fn Model.removal(self, asked: [Int]) -> (Text, Text) {
 
     for column in columns {
       solvent = @chart.heading[column].shown
-      for coat in left.filter(coat => coat.place == stuck.place) {
-        layer = "the {coat.resin_name} from line {coat.line}"
-        if @answer(coat, column) == :unsure {
-          errors.add("{start} the table doesn't say whether {solvent} dissolves {layer}\n")
-        } else if @answer(coat, column) == :yes and not asked.has(coat.line) {
-          errors.add("{start} {solvent} would also dissolve {layer}\n")
+      for layer in left.filter(layer => layer.place == stuck.place) {
+        mention = "the {layer.resin_name} from line {layer.line}"
+        if @answer(layer, column) == :unsure {
+          errors.add("{start} the table doesn't say whether {solvent} dissolves {mention}\n")
+        } else if @answer(layer, column) == :yes and not asked.has(layer.line) {
+          errors.add("{start} {solvent} would also dissolve {mention}\n")
         }
       }
     }
   }
 
   if errors.is_empty() { (plan, "") } else { ("", errors) }
-}
-
-// Piles up bare resins, which dissolve nothing, so that joints have enough layers to plan for.
-pub type Coats = [(Place, Substance); 10]
-
-pub fn coat_entries(coats: Coats) -> List<Entry> {
-  coats.map(((place, resin)) => :step(place, :coat(resin), none))
 }
