@@ -40,6 +40,12 @@ fn some_substances(edit pen: Pen, at_least: Int) -> List<Int> {
   chosen
 }
 
+pub fn Chart.columns(self) -> List<Int> { List.filled_by(@solvents.size, column => column) }
+
+pub fn Chart.answer(self, resin: Substance, column: Int) -> Answer {
+  @answers[resin][@solvents[column]]
+}
+
 table cell(answer: Answer) -> Str {
   :yes    => "yes"
   :no     => "no"

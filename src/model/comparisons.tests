@@ -6,6 +6,8 @@ import ./charts { Answers, Chart, Damage }
 import ./entries { Entry, NamedStep, Pile, Registrations, pile_entries }
 import ./model { Model }
 import ./pen { Pen }
+import ./removals { removal }
+import ./reports { report }
 
 fn line_numbers(messages: [Str]) -> List<Int> {
   messages.filter_map(message => message.split(':').get(1)?.to_int())
@@ -19,7 +21,7 @@ fn expect_match(take expected: Model) {
   with_tool(() => {
     write_file("table.txt", expected.table_file())
     actual = run_command("table.txt", input: expected.log_file())
-    expect actual.stdout == expected.report()
+    expect actual.stdout == report(expected)
     expect actual.exit_code == if expected.bad_lines.is_empty() { 0 } else { 1 }
 
     errors = actual.stderr.lines()
@@ -117,11 +119,11 @@ test "advice matches the model, and a plan that's added to its log does what was
   with_tool(() => {
     write_file("table.txt", expected.table_file())
     expect run_command("--safe table.txt", input: log)
-      == CommandResult { stdout: expected.report(lists_safe: true), stderr: expected.warnings }
+      == CommandResult { stdout: report(expected, lists_safe: true), stderr: expected.warnings }
 
     for _ in 0..4 {
       asked = expected.draw_request()
-      (stdout, refusals) = expected.removal(asked)
+      (stdout, refusals) = removal(expected, asked)
       stderr = expected.warnings + refusals
       actual = run_command("--remove {asked.map(line => "{line}").join(",")} table.txt", input: log)
       expect actual

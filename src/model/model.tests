@@ -20,18 +20,18 @@ data Draft {
 }
 
 // These hold names as the step that made them spelled them.
-data Layer { place: Place, line: Int, resin: Substance, resin_name: Text, label: Text }
-data Site { place: Place, line: Int, specimen: Text, joint: Text }
+pub data Layer { place: Place, line: Int, resin: Substance, resin_name: Text, label: Text }
+pub data Site { place: Place, line: Int, specimen: Text, joint: Text }
 
 pub type Model {
-  chart: Chart,
+  pub readonly chart: Chart,
   pen: Pen,
-  layers: List<Layer> = [],
-  sites: List<Site> = [],
+  pub readonly layers: List<Layer> = [],
+  pub readonly sites: List<Site> = [],
   registered: List<Place> = [],
-  accepted: Int = 0,
-  rejected: Int = 0,
-  malformed: Int = 0,
+  pub readonly accepted: Int = 0,
+  pub readonly rejected: Int = 0,
+  pub readonly malformed: Int = 0,
   log: List<List<u8>> = [],
   last_remark: Remark = Remark {},
   pub readonly warnings: Text = "",
@@ -306,47 +306,10 @@ pub fn Model.padded_log_file(edit self) -> (List<u8>, List<Int>) {
 }
 
 // The joints of each specimen, in the report's order.
-fn Model.sections(self) -> List<List<Site>> {
+pub fn Model.sections(self) -> List<List<Site>> {
   var specimens = List<Int>()
   for site in @sites { specimens.push_unique(site.place.specimen) }
   specimens.map(specimen => @sites.filter(site => site.place.specimen == specimen))
-}
-
-pub fn Model.report(self, lists_safe: Bool = false) -> Text {
-  var text = ""
-  for sites in @sections() {
-    text.add("Specimen {sites[0].specimen}\n")
-    for site in sites {
-      layers = @layers.filter(layer => layer.place == site.place).sorted_by(layer => -layer.line)
-      status = if layers.is_empty() {
-        "no consolidant"
-      } else {
-        "current consolidant {layers[0].resin_name}"
-      }
-
-      text.add("  {site.joint}: {status}\n")
-      for layer in layers { text.add("    line {layer.line}: {layer.label}\n") }
-      if lists_safe { text.add("    {@safe_line(layers)}\n") }
-    }
-
-    text.add("\n")
-  }
-
-  noun = if @accepted == 1 { "step" } else { "steps" }
-  text + "{@accepted} {noun} accepted, {@rejected} rejected, {@malformed} malformed\n"
-}
-
-fn Model.answer(self, layer: Layer, column: Int) -> Answer {
-  @chart.answers[layer.resin][@chart.solvents[column]]
-}
-
-fn Model.columns(self) -> List<Int> { List.filled_by(@chart.solvents.size, column => column) }
-
-fn Model.safe_line(self, layers: [Layer]) -> Text {
-  safe = @columns().filter(column => layers.all(layer => @answer(layer, column) == :no))
-  if safe.is_empty() { return "no safe solvent" }
-  shown = safe.map(column => @chart.heading[column].shown)
-  "safe solvents: " + shown.map(name => if name.has(',') { "\"{name}\"" } else { name }).join(", ")
 }
 
 // Most of the layers, in any order and with repeats, and now and then a line that may have none.
@@ -361,66 +324,3 @@ pub fn Model.draw_request(edit self) -> List<Int> {
 }
 
 pub fn Model.layer_lines(self) -> List<Int> { @layers.map(layer => layer.line) }
-
-// The model's names need quotes for these two reasons alone.
-fn quoted(name: Str) -> Text {
-  if name.has(' ') or name.starts_with("#") { "\"{name}\"" } else { name }
-}
-
-// Returns the text of every usable wash, and the layers that they leave on all joints.
-fn Model.wash_off(self, asked: [Int]) -> (Text, List<Layer>) {
-  var text = "\n", left = copy @layers
-  for sites in @sections() {
-    for site in sites {
-      loop {
-        here = left.filter(layer => layer.place == site.place)
-        lost = @columns().map(
-          column => here.filter(layer => @answer(layer, column) == :yes).map(layer => layer.line)
-        )
-        usable = @columns().filter(
-          column => lost[column].any(line => asked.has(line))
-            and not lost[column].any(line => not asked.has(line))
-            and not here.any(layer => @answer(layer, column) == :unsure)
-        )
-        ranked = usable.sorted_by(column => (-lost[column].size, column))
-        best = ranked.first() else break
-        text.add("{quoted(sites[0].specimen)} {quoted(site.joint)} wash with ")
-        text.add("{quoted(@chart.heading[best].shown)} dissolving ")
-        text.add(lost[best].sorted().map(line => "{line}").join(", ") + "\n")
-        left.retain(layer => not lost[best].has(layer.line))
-      }
-    }
-  }
-
-  (text, left)
-}
-
-// What --remove prints on standard output and on standard error.
-pub fn Model.removal(self, asked: [Int]) -> (Text, Text) {
-  (plan, left) = @wash_off(asked)
-  var errors = ""
-  for line in Set.of(asked).keys().sorted() {
-    start = "no plan: line {line}:"
-    if not @layer_lines().has(line) { errors.add("{start} no joint has a layer from that line\n") }
-
-    stuck = left.first_where(layer => layer.line == line) else continue
-    columns = @columns().filter(column => @answer(stuck, column) == :yes)
-    if columns.is_empty() {
-      errors.add("{start} no solvent in the table is known to dissolve {stuck.resin_name}\n")
-    }
-
-    for column in columns {
-      solvent = @chart.heading[column].shown
-      for layer in left.filter(layer => layer.place == stuck.place) {
-        mention = "the {layer.resin_name} from line {layer.line}"
-        if @answer(layer, column) == :unsure {
-          errors.add("{start} the table doesn't say whether {solvent} dissolves {mention}\n")
-        } else if @answer(layer, column) == :yes and not asked.has(layer.line) {
-          errors.add("{start} {solvent} would also dissolve {mention}\n")
-        }
-      }
-    }
-  }
-
-  if errors.is_empty() { (plan, "") } else { ("", errors) }
-}
