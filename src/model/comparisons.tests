@@ -17,23 +17,23 @@ fn lines_with_errors(run: CommandResult) -> Set<Int> {
   Set.of(line_numbers(run.stderr.lines().filter(message => not message.ends_with(warning_text))))
 }
 
-fn expect_match(take expected: Model) {
+fn expect_match(take model: Model) {
   with_tool(() => {
-    write_file("table.txt", expected.table_file())
-    actual = run_command("table.txt", input: expected.log_file())
-    expect actual.stdout == report(expected)
-    expect actual.exit_code == if expected.bad_lines.is_empty() { 0 } else { 1 }
+    write_file("table.txt", model.table_file())
+    actual = run_command("table.txt", input: model.log_file())
+    expect actual.stdout == report(model.ledger)
+    expect actual.exit_code == if model.ledger.bad_lines.is_empty() { 0 } else { 1 }
 
     errors = actual.stderr.lines()
     expect line_numbers(errors).is_sorted()
-    expect errors.filter(error => error.ends_with(warning_text)) == expected.warnings.lines()
-    expect lines_with_errors(actual) == expected.bad_lines
+    expect errors.filter(error => error.ends_with(warning_text)) == model.ledger.warnings.lines()
+    expect lines_with_errors(actual) == model.ledger.bad_lines
     expect errors.filter(error => error.ends_with("isn't declared")).join("\n")
-      == expected.undeclared_errors.join("\n")
+      == model.ledger.undeclared_errors.join("\n")
     expect errors.filter(error => error.contains(": this joint ")).join("\n")
-      == expected.joint_errors.join("\n")
+      == model.ledger.joint_errors.join("\n")
     expect errors.filter(error => error.contains(" of that resin")).join("\n")
-      == expected.name_errors.join("\n")
+      == model.ledger.name_errors.join("\n")
   })
 }
 
@@ -57,13 +57,13 @@ test "a log that declares by name matches the model, and comments don't change w
   seed: u64,
 ) with scenarios {
   entries = pile_entries(pile) + named.map(step => Entry.named(step))
-  var expected = Model(answers, entries, [], seed)
-  expect_match(expected)
+  var model = Model(answers, entries, [], seed)
+  expect_match(model)
 
-  (padded, numbers) = expected.padded_log_file()
+  (padded, numbers) = model.padded_log_file()
   with_tool(() => {
-    write_file("table.txt", expected.table_file())
-    before = run_command("table.txt", input: expected.log_file())
+    write_file("table.txt", model.table_file())
+    before = run_command("table.txt", input: model.log_file())
     after = run_command("table.txt", input: padded)
     expect lines_with_errors(after)
       == Set.of(lines_with_errors(before).map(line => numbers[line - 1]))
@@ -108,23 +108,25 @@ test "advice matches the model, and a plan that's added to its log does what was
   seed: u64,
 ) with scenarios {
   all_entries = pile_entries(pile) + entries
-  var expected = Model(
+  var model = Model(
     answers,
     all_entries,
     if registrations is some(drawn) { drawn[..] } else { [] },
     seed,
     is_sound: true,
   )
-  log = expected.log_file()
+  log = model.log_file()
   with_tool(() => {
-    write_file("table.txt", expected.table_file())
-    expect run_command("--safe table.txt", input: log)
-      == CommandResult { stdout: report(expected, lists_safe: true), stderr: expected.warnings }
+    write_file("table.txt", model.table_file())
+    expect run_command("--safe table.txt", input: log) == CommandResult {
+      stdout: report(model.ledger, lists_safe: true),
+      stderr: model.ledger.warnings,
+    }
 
     for _ in 0..4 {
-      asked = expected.draw_request()
-      (stdout, refusals) = removal(expected, asked)
-      stderr = expected.warnings + refusals
+      asked = model.draw_request()
+      (stdout, refusals) = removal(model.ledger, asked)
+      stderr = model.ledger.warnings + refusals
       actual = run_command("--remove {asked.map(line => "{line}").join(",")} table.txt", input: log)
       expect actual
         == CommandResult { exit_code: if refusals == "" { 0 } else { 1 }, stdout, stderr }
@@ -132,7 +134,8 @@ test "advice matches the model, and a plan that's added to its log does what was
 
       after = run_command("table.txt", input: concat([log, actual.stdout]))
       expect after.exit_code == 0
-      expect layer_lines(after.stdout) == Set.of(expected.layer_lines()).difference(Set.of(asked))
+      expect layer_lines(after.stdout)
+        == Set.of(model.ledger.layer_lines()).difference(Set.of(asked))
     }
   })
 }

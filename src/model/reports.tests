@@ -1,14 +1,14 @@
 // The report that the model expects.
 import ./charts { Chart }
-import ./model { Layer, Model }
+import ./ledger { Layer, Ledger }
 
-pub fn report(model: Model, lists_safe: Bool = false) -> Text {
+pub fn report(ledger: Ledger, lists_safe: Bool = false) -> Text {
   var text = ""
-  for sites in model.sections() {
+  for sites in ledger.sections() {
     text.add("Specimen {sites[0].specimen}\n")
     for site in sites {
       layers =
-        model.layers.filter(layer => layer.place == site.place).sorted_by(layer => -layer.line)
+        ledger.layers.filter(layer => layer.place == site.place).sorted_by(layer => -layer.line)
       status = if layers.is_empty() {
         "no consolidant"
       } else {
@@ -17,15 +17,15 @@ pub fn report(model: Model, lists_safe: Bool = false) -> Text {
 
       text.add("  {site.joint}: {status}\n")
       for layer in layers { text.add("    line {layer.line}: {layer.label}\n") }
-      if lists_safe { text.add("    {safe_line(model.chart, layers)}\n") }
+      if lists_safe { text.add("    {safe_line(ledger.chart, layers)}\n") }
     }
 
     text.add("\n")
   }
 
-  noun = if model.accepted == 1 { "step" } else { "steps" }
+  noun = if ledger.accepted == 1 { "step" } else { "steps" }
   text
-    + "{model.accepted} {noun} accepted, {model.rejected} rejected, {model.malformed} malformed\n"
+    + "{ledger.accepted} {noun} accepted, {ledger.rejected} rejected, {ledger.malformed} malformed\n"
 }
 
 fn safe_line(chart: Chart, layers: [Layer]) -> Text {
