@@ -58,9 +58,10 @@ accepted, and the shellac is gone.
 In full, the arguments are `[--safe | --remove LINES] TABLE [LOG]`. Without LOG, the program reads
 standard input. The two options are explained under "Advice".
 
-It exits with 0 if every step was accepted, with 1 if any was rejected or malformed or there's no
-plan, and with 2 if the arguments or the table are wrong, or a file can't be read or the output
-written. If the output's reader quits early, as `head` does, it ends quietly with 141.
+The program exits with 0 if every step was accepted, and with 1 if any was rejected or malformed, or
+if `--remove` finds no plan. It exits with 2 if the arguments or the table are wrong, or if it can't
+read a file or write its output. If the output's reader quits early, as `head` does, it ends quietly
+with 141.
 
 ## Writing the table
 The heading is the word `resin` and then the solvents. Each row says whether each solvent dissolves
